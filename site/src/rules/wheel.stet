@@ -1,0 +1,71 @@
+// A wheel has a hundred equal slots round its rim, which are shared among five wedges.
+import ./weather { Weather }
+
+pub type Percent = Int where 0 <= it <= 100
+
+// Slots are counted clockwise from the top.
+pub type Slot = Int where 0 <= it < 100
+
+pub type Wheel { pub readonly wedges: [Percent; 5] }
+  claim @wedges.sum() == 100
+
+pub fn Wheel.from_wedges(wedges: [Percent; 5]) -> Wheel? {
+  claim (result is none) == (wedges.sum() != 100)
+  claim if result is some(wheel) { wheel.wedges == wedges }
+
+  if wedges.sum() == 100 { Wheel { wedges } } else { none }
+}
+
+pub fn Wheel.wedge(self, weather: Weather) -> Percent { @wedges[Int(weather)] }
+
+// The weather that's chosen when the wheel stops at this slot.
+pub fn Wheel.weather_at(self, slot: Slot) -> Weather {
+  claim @wedge(result) > 0
+  claim @wedges[..Int(result)].sum() <= slot < @wedges[..Int(result) + 1].sum()
+
+  [sun, wind, drizzle, storm, _] = @wedges
+  if slot < sun { return :sun }
+  if slot < sun + wind { return :wind }
+  if slot < sun + wind + drizzle { return :drizzle }
+  if slot < sun + wind + drizzle + storm { return :storm }
+  :snow
+}
+
+// Gives one wedge a new size. The others share what's left in the proportions that they had, or
+// evenly if they had nothing.
+pub fn Wheel.resized(self, weather: Weather, size: Percent) -> Wheel {
+  claim result.wedge(weather) == size
+  claim every other: Weather {
+    if other != weather and @wedge(other) == 0 and @wedge(weather) < 100 {
+      result.wedge(other) == 0
+    }
+  }
+
+  var weights: [Percent; 5] = if @wedge(weather) == 100 { [1; 5] } else { @wedges }
+  weights[Int(weather)] = 0
+  var wedges = share_out(100 - size, weights)
+  wedges[Int(weather)] = size
+  Wheel { wedges }
+}
+
+// Each part's rounding error is carried into the next, so that nothing is gained or lost.
+fn share_out(amount: Percent, weights: [Percent; 5]) -> [Percent; 5] {
+  proved require weights.sum() > 0
+  claim result.sum() == amount
+  claim every i in 0..5 {
+    if weights[i] == 0 { result[i] == 0 }
+  }
+
+  whole = weights.sum()
+  var parts: [Percent; 5] = [0; 5], carry = whole / 2
+  for i, weight in weights {
+    invariant 0 <= carry < whole
+    invariant parts[..i].sum() * whole + carry == amount * weights[..i].sum() + whole / 2
+
+    due = amount * weight + carry
+    parts[i] = due / whole
+    carry = due % whole
+  }
+
+  parts
+}

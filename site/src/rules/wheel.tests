@@ -1,0 +1,29 @@
+import ./samples { wheel_cut_at, wheel_of }
+
+test "wedges that don't total a hundred make no wheel" {
+  expect Wheel.from_wedges([20, 20, 20, 20, each(0, 19, 21)]) is none
+}
+
+test "each weather is chosen by as many slots as its wedge says" (cuts: [Percent; 4]) {
+  wheel = wheel_cut_at(cuts)
+  chosen = List.filled_by(100, slot => wheel.weather_at(slot))
+  for weather in Weather.all {
+    expect chosen.count(it => it == weather) == wheel.wedge(weather)
+  }
+}
+
+test "the other wedges make room in proportion" {
+  wheel = wheel_of([40, 30, 0, 20, 10])
+  expect wheel.resized(:sun, 70).wedges == [70, 15, 0, 10, 5]
+  expect wheel.resized(:drizzle, 50).wedges == [20, 15, 50, 10, 5]
+  expect wheel.resized(:snow, 100).wedges == [0, 0, 0, 0, 100]
+}
+
+test "a wedge that filled the wheel gives way to all the others" {
+  expect wheel_of([0, 0, 100, 0, 0]).resized(:drizzle, 60).wedges == [10, 10, 60, 10, 10]
+}
+
+test "giving a wedge the size that it has changes nothing" (cuts: [Percent; 4], weather: Weather) {
+  wheel = wheel_cut_at(cuts)
+  expect wheel.resized(weather, wheel.wedge(weather)) == wheel
+}
