@@ -1,0 +1,107 @@
+// A climate is the five wheels. This file also works out where they can lead, and where they can't.
+import ./weather { Weather }
+import ./wheel { Percent, Wheel }
+
+pub data Climate { wheels: [Wheel; 5] }
+
+pub fn Climate.wheel(self, weather: Weather) -> Wheel { @wheels[Int(weather)] }
+
+pub fn Climate.odds(self, from: Weather, to: Weather) -> Percent { @wheel(from).wedge(to) }
+
+pub fn Climate.with_wheel(self, weather: Weather, wheel: Wheel) -> Climate {
+  var wheels = @wheels
+  wheels[Int(weather)] = wheel
+  Climate { wheels }
+}
+
+// Some of the five weathers.
+pub data Group { flags: [Bool; 5] }
+
+fn Group.only(weather: Weather) -> Group {
+  var flags = [false; 5]
+  flags[Int(weather)] = true
+  Group { flags }
+}
+
+pub fn Group.has(self, weather: Weather) -> Bool { @flags[Int(weather)] }
+
+pub fn Group.members(self) -> List<Weather> { Weather.all.filter(weather => @has(weather)) }
+
+pub fn Group.outsiders(self) -> List<Weather> { Weather.all.filter(weather => not @has(weather)) }
+
+// No wheel in the group has a wedge for any weather outside it.
+pub spec fn is_closed(climate: Climate, group: Group) -> Bool {
+  every from: Weather {
+    every to: Weather {
+      if group.has(from) and climate.odds(from, to) > 0 { group.has(to) }
+    }
+  }
+}
+
+// All the weather that any number of spins can lead to from `start`, including `start` itself.
+pub fn Climate.reach(self, start: Weather) -> Group {
+  // It's the smallest group that has the start in it and can't be left.
+  claim result.has(start) and is_closed(self, result)
+  claim every other: Group {
+    if other.has(start) and is_closed(self, other) {
+      every weather: Weather {
+        if result.has(weather) { other.has(weather) }
+      }
+    }
+  }
+
+  var group = Group.only(start)
+  loop {
+    next = @way_out(group) else return group
+    group.flags[Int(next)] = true
+  }
+}
+
+// A weather outside the group that one of its wheels can choose.
+fn Climate.way_out(self, group: Group) -> Weather? {
+  Weather.all.first_where(
+    to => not group.has(to) and Weather.all.any(from => group.has(from) and @odds(from, to) > 0)
+  )
+}
+
+// Whether this weather is sure to come again once it has come, because all that it leads to leads
+// back.
+pub fn Climate.always_returns(self, weather: Weather) -> Bool {
+  reach = @reach(weather)
+  Weather.all.all(other => not reach.has(other) or @reach(other).has(weather))
+}
+
+// A trap is a weather that the wheels can never leave, or several that only lead to one another.
+pub fn Climate.traps(self) -> List<Group> {
+  // There are no false alarms.
+  claim every trap in result {
+    is_closed(self, trap) and trap.flags.has(true) and trap.flags.has(false)
+  }
+
+  // A weather that fills its own wheel is always reported, by itself.
+  claim every stuck: Weather {
+    if @odds(stuck, stuck) == 100 { result.has(Group.only(stuck)) }
+  }
+
+  var traps = List<Group>()
+  for at, weather in Weather.all {
+    invariant every stuck: Weather {
+      if Int(stuck) < at and @odds(stuck, stuck) == 100 { traps.has(Group.only(stuck)) }
+    }
+
+    proof reaches_only_itself(self, weather)
+
+    group = @reach(weather)
+    if @always_returns(weather) and group.flags.has(false) and not traps.has(group) {
+      traps.push(group)
+    }
+  }
+
+  traps
+}
+
+proof fn reaches_only_itself(climate: Climate, stuck: Weather) {
+  claim if climate.odds(stuck, stuck) == 100 { climate.reach(stuck) == Group.only(stuck) }
+
+  prove if climate.odds(stuck, stuck) == 100 { is_closed(climate, Group.only(stuck)) }
+}
