@@ -1,0 +1,82 @@
+import ./samples { Sketch, climate_from, climate_of }
+
+fn percents(climate: Climate, start: Weather) -> List<F64> {
+  forecast = Forecast(climate, start)
+  Weather.all.map(weather => F64(100 * forecast.part(weather)) / F64(forecast.whole()))
+}
+
+test "two weathers share the time by how hard each is to leave" {
+  climate = climate_of([
+    [90, 10, 0, 0, 0],
+    [30, 70, 0, 0, 0],
+    [20, 20, 20, 20, 20],
+    [0, 0, 0, 100, 0],
+    [0, 0, 0, 0, 100],
+  ])
+  expect percents(climate, :sun) == [75.0, 25.0, 0.0, 0.0, 0.0]
+  expect percents(climate, :snow) == [0.0, 0.0, 0.0, 0.0, 100.0]
+
+  // From drizzle, half of the ways out lead to that pair, and a quarter to each of the other traps.
+  expect percents(climate, :drizzle) == [37.5, 12.5, 0.0, 25.0, 25.0]
+}
+
+test "a fixed cycle, which never settles, still has shares" {
+  climate = climate_of([
+    [0, 100, 0, 0, 0],
+    [0, 0, 100, 0, 0],
+    [0, 0, 0, 100, 0],
+    [100, 0, 0, 0, 0],
+    [100, 0, 0, 0, 0],
+  ])
+  expect percents(climate, each(Weather.sun, Weather.snow)) == [25.0, 25.0, 25.0, 25.0, 0.0]
+}
+
+test "a trap takes all the time in the end, however hard it is to reach" {
+  climate = climate_of([
+    [99, 1, 0, 0, 0],
+    [99, 0, 1, 0, 0],
+    [99, 0, 0, 1, 0],
+    [99, 0, 0, 0, 1],
+    [0, 0, 0, 0, 100],
+  ])
+  expect percents(climate, :sun) == [0.0, 0.0, 0.0, 0.0, 100.0]
+  expect not Forecast { parts: [99, 1, 0, 0, 0] }.is_steady(climate)
+}
+
+// The chances of each weather after 2^50 turns, on each of which a coin decides whether to spin.
+// The coin breaks up cycles, and doesn't change the shares.
+fn chances_after_ages(climate: Climate) -> List<List<F64>> {
+  var chances = Weather.all.map(
+    from => Weather.all.map(
+      to => F64(climate.odds(from, to)) / 200.0 + (if from == to { 0.5 } else { 0.0 })
+    )
+  )
+  for _ in 0..50 {
+    chances = chances.map(row => {
+      doubled = List.filled_by(5, to => List.filled_by(5, via => row[via] * chances[via][to]).sum())
+      doubled.map(chance => chance / doubled.sum())
+    })
+  }
+
+  chances
+}
+
+test "the shares match a slow model that spins for ages" (sketch: Sketch, start: Weather) {
+  climate = climate_from(sketch)
+  expected = chances_after_ages(climate)[Int(start)]
+  for i, percent in percents(climate, start) {
+    expect percent.is_near(100.0 * expected[i], 0.000001)
+  }
+}
+
+test "just the weather that can be reached and always returns has a share" (
+  sketch: Sketch,
+  start: Weather,
+) {
+  climate = climate_from(sketch)
+  forecast = Forecast(climate, start)
+  for weather in Weather.all {
+    is_lasting = climate.reach(start).has(weather) and climate.always_returns(weather)
+    expect (forecast.part(weather) > 0) == is_lasting
+  }
+}
