@@ -1,0 +1,69 @@
+import random
+import ./forecast { Forecast }
+import ./samples { climate_of, wheel_of }
+
+fn even_climate() -> Climate { climate_of([[20; 5]; 5]) }
+
+fn World.run(edit self, climate: Climate, ticks: Int, luck: Slot) {
+  for _ in 0..ticks { @tick(climate, :brisk, luck) }
+}
+
+test "a spell lasts as long as the pace says, and ends with a spin" {
+  var world = World()
+  world.run(even_climate(), 24, 50)
+  expect world.spin is none
+  world.run(even_climate(), 15, 50)
+  expect world.spin is not none and world.weather == :sun
+  world.run(even_climate(), 1, 0)
+  expect world.spin is none and world.weather == :drizzle and world.past == [:sun]
+}
+
+test "a wedge that's painted out while the wheel turns isn't chosen" {
+  var world = World()
+  world.start_spin(50)
+  world.run(even_climate(), 14, 0)
+  world.run(even_climate().with_wheel(:sun, wheel_of([20, 20, 0, 0, 60])), 1, 0)
+  expect world.weather == :snow
+}
+
+test "a second push doesn't change a spin, and choosing a weather calls it off" {
+  var world = World()
+  world.start_spin(50)
+  world.start_spin(99)
+  expect world.spin?.slot == 50
+  world.begin_spell(:wind)
+  world.run(even_climate(), 20, 0)
+  expect world.weather == :wind
+}
+
+test "only a storm thunders" {
+  weather = each(Weather.sun, Weather.wind, Weather.drizzle, Weather.storm, Weather.snow)
+  var world = World()
+  world.begin_spell(weather)
+  world.run(even_climate(), 35, 0)
+  expect world.thunderclaps == if weather == :storm { 2 } else { 0 }
+}
+
+test "a long day spends its time as the forecast says" {
+  climate = climate_of([
+    [60, 30, 10, 0, 0],
+    [10, 20, 40, 30, 0],
+    [50, 0, 30, 20, 0],
+    [0, 10, 80, 10, 0],
+    [20; 5],
+  ])
+  ticks = 400_000
+  var world = World(), rng = random.new(1), spent = [0; 5]
+  for _ in 0..ticks {
+    world.tick(climate, :brisk, rng.below(100))
+    spent[Int(world.weather)] += 1
+  }
+
+  forecast = Forecast(climate, :sun)
+  for weather in Weather.all {
+    share = F64(forecast.part(weather)) / F64(forecast.whole())
+    expect (F64(spent[Int(weather)]) / F64(ticks)).is_near(share, 0.02)
+  }
+
+  expect spent[Int(Weather.snow)] == 0 and world.past.size == 12
+}
