@@ -1,0 +1,8 @@
+// Ways for page tests to read what the page shows.
+import test_tabs { BrowserTab, css }
+import ./rules/weather { Weather }
+
+// The five figures under a wheel, such as "40 18 30 5 7".
+pub fn odds_after(tab: BrowserTab, weather: Weather) -> Text {
+  tab.texts(css("#after-{weather.name} .slider b")).join(" ")
+}

@@ -1,0 +1,60 @@
+// The painted face of a wheel, drawn around the origin of an <svg>.
+import math { tau }
+import ../rules/rim { Arc, Rim }
+import ../rules/weather { Weather }
+import ./symbols { WeatherIcon }
+
+pub const face_radius = 50.0
+
+const smallest_labeled_wedge = 6
+
+// A point at some distance from the hub, and some slots clockwise from the top.
+fn point(slots: F64, radius: F64) -> Text {
+  angle = tau * slots / 100.0
+  "{(radius * angle.sin()).round_to(2) + 0.0} {(-radius * angle.cos()).round_to(2) + 0.0}"
+}
+
+fn middle(arc: Arc) -> F64 { F64(arc.start) + F64(arc.size) / 2.0 }
+
+// The edge is drawn in two halves, since one SVG arc can't make a whole circle.
+fn outline(arc: Arc) -> Text {
+  curve = "A{face_radius} {face_radius} 0 0 1"
+  start = point(F64(arc.start), face_radius)
+  end = point(F64(arc.start + arc.size), face_radius)
+  "M0 0 L{start} {curve} {point(middle(arc), face_radius)} {curve} {end} Z"
+}
+
+pub view Face(rim: Rim) {
+  live arcs = rim.arcs()
+
+  <g>
+    <circle class="frame" r="55"/>
+    <circle class="notches" r="52.5" pathLength="100"/>
+    for arc in @arcs {
+      <g data-weather={arc.weather.name}>
+        <path class="wedge" d={outline(arc)}/>
+        if arc.size >= smallest_labeled_wedge {
+          <g class="emblem" transform="translate({point(middle(arc), 35.0)}) translate(-5 -5)">
+            <WeatherIcon weather={arc.weather}/>
+          </g>
+        }
+      </g>
+    }
+    <circle class="shade" r="48.5"/>
+    for arc in @arcs {
+      if rim.slots[(arc.start + 99) % 100] == arc.weather { continue }
+      <g transform="rotate({F64(arc.start) * 3.6})">
+        <line class="spoke" y2="-50"/>
+        <circle class="peg" cy="-51" r="3.6"/>
+      </g>
+    }
+  </g>
+}
+
+// The hub shows whose wheel it is, and stays upright while the face turns.
+pub view Hub(weather: Weather) {
+  <g class="hub" data-weather={weather.name}>
+    <circle r="14"/>
+    <g transform="translate(-8 -8)"><WeatherIcon weather={weather}/></g>
+  </g>
+}

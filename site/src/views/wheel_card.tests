@@ -1,0 +1,41 @@
+import test_tabs { css, open_tab }
+import ../reading { odds_after }
+
+with test_tabs
+
+test "a slider resizes one wedge of one wheel, and the rest make room" {
+  tab = open_tab("/")
+  expect odds_after(tab, :sun) == "40 18 30 5 7"
+  tab.type("Sun after wind", "84")
+  expect odds_after(tab, :wind) == "84 3 5 5 3"
+  expect odds_after(tab, :sun) == "40 18 30 5 7"
+  expect tab.value("Storm after wind") == "5"
+}
+
+test "sliding to the end and back keeps the other wedges" {
+  tab = open_tab("/")
+  tab.type("Sun after sun", "100")
+  expect odds_after(tab, :sun) == "100 0 0 0 0"
+  tab.type("Sun after sun", "40")
+  expect odds_after(tab, :sun) == "40 18 30 5 7"
+}
+
+test "each wedge is drawn at its size, and a wedge of zero isn't drawn" {
+  tab = open_tab("/")
+  tab.type("Snow after sun", "100")
+  tab.type("Wind after sun", "50")
+  expect tab.count(css("#after-sun .wedge")) == 2
+  expect tab.attribute(css("#after-sun [data-weather=wind] > .wedge"), "d")
+    == "M0 0 L0 -50 A50 50 0 0 1 50 0 A50 50 0 0 1 0 50 Z"
+  expect tab.attribute(css("#after-sun [data-weather=snow] > .wedge"), "d")
+    == "M0 0 L0 50 A50 50 0 0 1 -50 0 A50 50 0 0 1 0 -50 Z"
+}
+
+test "the wheels outlast a reload, and saved wheels that don't add up are ignored" {
+  tab = open_tab("/")
+  tab.type("Sun after wind", "84")
+  tab.reload()
+  expect odds_after(tab, :wind) == "84 3 5 5 3"
+  tab.store(:local, "wheels", "\"{"20.20.20.20.20-".repeat(4)}1.1.1.1.1\"")
+  expect odds_after(tab, :wind) == "20 15 25 25 15"
+}
