@@ -22,6 +22,7 @@ body { background: var(--desk); color: #ece7dc; }
 [data-weather="snow"] { --paint: #eef2f8; --paint-ink: #48597a; }
 
 .desk { display: grid; gap: 0.75rem; max-width: 100rem; margin: auto; padding: 0.9rem 1.25rem 2rem; }
+.toolbar { display: flex; flex-wrap: wrap; align-items: center; justify-content: space-between; gap: 0.75rem; }
 .wheels { display: grid; grid-template-columns: repeat(auto-fit, minmax(10rem, 1fr)); gap: 0.6rem; }
 
 @media (max-width: 36rem) {

@@ -1,12 +1,19 @@
+import widgets/tooltips
 import ./rules/weather { Weather }
+import ./state/workshop
+import ./views/paint_pots { PaintPots }
 import ./views/wheel_card { WheelCard }
 
 view Page() {
-  <main class="dark">
+  <main class="dark" on.keydown.escape={workshop.cancel_stroke()}>
     <div class="desk">
+      <div class="toolbar">
+        <PaintPots/>
+      </div>
       <div class="wheels">
         for weather in Weather.all { <WheelCard weather={weather}/> }
       </div>
     </div>
+    <tooltips.Tooltips/>
   </main>
 }

@@ -6,3 +6,5 @@ import ./rules/weather { Weather }
 pub fn odds_after(tab: BrowserTab, weather: Weather) -> Text {
   tab.texts(css("#after-{weather.name} .slider b")).join(" ")
 }
+
+pub fn wheel(weather: Weather) -> Text { css("#after-{weather.name} .wheel") }

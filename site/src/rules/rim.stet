@@ -1,6 +1,6 @@
-// A rim is a wheel laid out slot by slot, which is how it's drawn.
+// A rim is a wheel laid out slot by slot, which is how it's drawn and painted.
 import ./weather { Weather }
-import ./wheel { Slot, Wheel }
+import ./wheel { Percent, Slot, Wheel }
 
 pub data Rim { slots: [Weather; 100] }
 
@@ -21,4 +21,21 @@ pub fn Rim.arcs(self) -> List<Arc> {
   }
 
   arcs
+}
+
+// The rim is a circle, so a slot may be numbered past either end.
+pub fn Rim.at(self, slot: Int) -> Weather { @slots[slot.floor_mod(100)] }
+
+// There's a peg at the start of each slot whose weather differs from the one before.
+pub fn Rim.pegs(self) -> List<Int> {
+  List.filled_by(100, slot => Int(slot)).filter(slot => @at(slot) != @at(slot - 1))
+}
+
+// Gathers each weather's slots into one wedge.
+pub fn Rim.wheel(self) -> Wheel {
+  claim every weather: Weather { result.wedge(weather) == @slots.count(it => it == weather) }
+
+  var wedges: [Percent; 5] = [0; 5]
+  for weather in Weather.all { wedges[Int(weather)] = @slots.count(it => it == weather) }
+  Wheel.from_wedges(wedges) else panic("each of the hundred slots has one weather")
 }

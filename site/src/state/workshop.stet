@@ -1,7 +1,9 @@
 // The climate that the person is making, which is saved in their browser.
 import storage
-import ../rules/recipe { Preset, read_recipe, write_recipe }
 import ../rules/climate { Climate }
+import ../rules/recipe { Preset, read_recipe, write_recipe }
+import ../rules/rim { Rim }
+import ../rules/stroke { Stroke }
 import ../rules/weather { Weather }
 import ../rules/wheel { Percent, Wheel }
 
@@ -9,19 +11,68 @@ import ../rules/wheel { Percent, Wheel }
 // to the end and back would lose the other wedges' proportions.
 data Slide { from: Weather, to: Weather, before: Wheel }
 
-live saved_recipe = storage.slot("wheels", Text())
-var slide: Slide? = none
+// A stroke that's under way. It isn't saved until its pointer lifts.
+data Drag { pointer: Int, weather: Weather, stroke: Stroke }
 
-pub live climate = read_recipe(@saved_recipe.value) else Preset.changeable.climate()
+live saved_recipe = storage.slot("wheels", Text())
+live saved = read_recipe(@saved_recipe.value) else Preset.changeable.climate()
+
+var slide: Slide? = none
+var drag: Drag? = none
+pub var brush: Weather? = none
+
+// The wheels as they're shown, which are the ones that spin and that the forecast is made from.
+pub live climate = match @drag {
+  some(drag) => @saved.with_wheel(drag.weather, drag.stroke.rim().wheel())
+  none => @saved
+}
+
+pub fn rim_of(weather: Weather) -> Rim {
+  if @drag is some(drag) and drag.weather == weather {
+    drag.stroke.rim()
+  } else {
+    Rim(@saved.wheel(weather))
+  }
+}
 
 fn save(next: Climate) { @saved_recipe.set(write_recipe(next)) }
 
+fn end_gestures() {
+  @slide = none
+  @drag = none
+}
+
+pub fn set_climate(next: Climate) {
+  save(next)
+  end_gestures()
+}
+
 pub fn resize(from: Weather, to: Weather, size: Percent) {
-  if @slide?.from != from or @slide?.to != to {
-    @slide = Slide { from, to, before: @climate.wheel(from) }
+  if @slide is some(slide) and slide.from == from and slide.to == to {
+    save(@saved.with_wheel(from, slide.before.resized(to, size)))
+    return
   }
 
-  if @slide is some(slide) {
-    save(@climate.with_wheel(from, slide.before.resized(to, size)))
-  }
+  before = @saved.wheel(from)
+  set_climate(@saved.with_wheel(from, before.resized(to, size)))
+  @slide = Slide { from, to, before }
 }
+
+pub fn choose_brush(chosen: Weather?) { @brush = chosen }
+
+pub fn begin_stroke(pointer: Int, weather: Weather, position: F64) {
+  // A second finger doesn't interrupt the first.
+  if @drag is some(drag) and drag.pointer != pointer { return }
+  stroke = Stroke.begin(@saved.wheel(weather), @brush, position) else return
+  @drag = Drag { pointer, weather, stroke }
+}
+
+pub fn move_stroke(pointer: Int, position: F64) {
+  if edit @drag is some(drag) and drag.pointer == pointer { drag.stroke.move_to(position) }
+}
+
+pub fn finish_stroke(pointer: Int) {
+  if @drag?.pointer == pointer { set_climate(@climate) }
+}
+
+pub fn cancel_stroke() { @drag = none }

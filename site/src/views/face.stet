@@ -4,8 +4,9 @@ import ../rules/rim { Arc, Rim }
 import ../rules/weather { Weather }
 import ./symbols { WeatherIcon }
 
-pub const face_radius = 50.0
+pub const degrees_per_slot = 3.6
 
+const face_radius = 50.0
 const smallest_labeled_wedge = 6
 
 // A point at some distance from the hub, and some slots clockwise from the top.
@@ -25,12 +26,10 @@ fn outline(arc: Arc) -> Text {
 }
 
 pub view Face(rim: Rim) {
-  live arcs = rim.arcs()
-
   <g>
     <circle class="frame" r="55"/>
     <circle class="notches" r="52.5" pathLength="100"/>
-    for arc in @arcs {
+    for arc in rim.arcs() {
       <g data-weather={arc.weather.name}>
         <path class="wedge" d={outline(arc)}/>
         if arc.size >= smallest_labeled_wedge {
@@ -41,9 +40,8 @@ pub view Face(rim: Rim) {
       </g>
     }
     <circle class="shade" r="48.5"/>
-    for arc in @arcs {
-      if rim.slots[(arc.start + 99) % 100] == arc.weather { continue }
-      <g transform="rotate({F64(arc.start) * 3.6})">
+    for peg in rim.pegs() {
+      <g transform="rotate({F64(peg) * degrees_per_slot})">
         <line class="spoke" y2="-50"/>
         <circle class="peg" cy="-51" r="3.6"/>
       </g>

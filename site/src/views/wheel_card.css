@@ -12,7 +12,9 @@
 header { display: flex; align-items: center; justify-content: space-between; min-height: 1.75rem; }
 h3 { margin: 0; font-size: 1.05rem; font-family: var(--font-heading); white-space: nowrap; }
 
-.wheel { width: 100%; max-width: 15rem; justify-self: center; }
+.wheel { width: 100%; max-width: 15rem; justify-self: center; touch-action: none; user-select: none; cursor: grab; }
+.wheel:active { cursor: grabbing; }
+.wheel.brushing { cursor: crosshair; }
 
 .slider {
   display: grid;

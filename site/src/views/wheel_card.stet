@@ -1,5 +1,5 @@
 // One weather's wheel, with a slider for each of its wedges.
-import ../rules/rim { Rim }
+import math { tau }
 import ../rules/weather { Weather }
 import ../state/workshop
 import ./face { Face, Hub }
@@ -14,14 +14,42 @@ pub view WheelCard(weather: Weather) {
     <header>
       <h3>"After {weather.name}"</h3>
     </header>
-    <svg class="wheel" viewBox="-60 -60 120 120" role="img" aria-label="The {weather.name} wheel">
-      <Face rim={Rim(workshop.climate.wheel(weather))}/>
-      <Hub weather={weather}/>
-    </svg>
+    <PaintableWheel weather={weather}/>
     <div class="sliders">
       for next in Weather.all { <WedgeSlider from={weather} to={next}/> }
     </div>
   </section>
+}
+
+// Where the pointer is round the wheel, in slots. Over the hub a small move would swing that
+// wildly, so there it's none.
+fn position_of(event: PointerEvent) -> F64? {
+  (x, y) = (event.x / event.width - 0.5, event.y / event.height - 0.5)
+  if x.hypot(y) < 0.1 { return none }
+  (x.atan2(-y) * 100.0 / tau).floor_mod(100.0)
+}
+
+view PaintableWheel(weather: Weather) {
+  <svg
+    class="wheel"
+    class.brushing={workshop.brush is not none}
+    viewBox="-60 -60 120 120"
+    role="img"
+    aria-label="The {weather.name} wheel"
+    on.pointerdown={
+      if event.button == 0 and position_of(event) is some(position) {
+        workshop.begin_stroke(event.id, weather, position)
+      }
+    }
+    on.pointermove={
+      if position_of(event) is some(position) { workshop.move_stroke(event.id, position) }
+    }
+    on.pointerup={workshop.finish_stroke(event.id)}
+    on.pointercancel={workshop.cancel_stroke()}
+  >
+    <Face rim={workshop.rim_of(weather)}/>
+    <Hub weather={weather}/>
+  </svg>
 }
 
 view WedgeSlider(from: Weather, to: Weather) {

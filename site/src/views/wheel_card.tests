@@ -1,5 +1,5 @@
 import test_tabs { css, open_tab }
-import ../reading { odds_after }
+import ../reading { odds_after, wheel }
 
 with test_tabs
 
@@ -38,4 +38,49 @@ test "the wheels outlast a reload, and saved wheels that don't add up are ignore
   expect odds_after(tab, :wind) == "84 3 5 5 3"
   tab.store(:local, "wheels", "\"{"20.20.20.20.20-".repeat(4)}1.1.1.1.1\"")
   expect odds_after(tab, :wind) == "20 15 25 25 15"
+}
+
+test "dragging a peg resizes its wedges as it goes, and is saved when it ends" {
+  tab = open_tab("/")
+  tab.point_at(wheel(:sun), 0.0, -50.0)
+  tab.pointer_down()
+  tab.point_at(wheel(:sun), 50.0, 0.0)
+  expect odds_after(tab, :sun) == "15 18 30 5 32"
+  tab.pointer_up()
+  tab.point_at(wheel(:sun), 0.0, 50.0)
+  expect odds_after(tab, :sun) == "15 18 30 5 32"
+  tab.reload()
+  expect odds_after(tab, :sun) == "15 18 30 5 32"
+}
+
+test "a brush paints a weather onto a wheel that had none of it" {
+  tab = open_tab("/")
+  tab.click("Paint snow")
+  tab.point_at(wheel(:storm), 1.0, -40.0)
+  tab.pointer_down()
+  tab.point_at(wheel(:storm), 40.0, -1.0)
+  tab.pointer_up()
+  expect odds_after(tab, :storm) == "0 15 45 15 25"
+}
+
+test "Escape takes a stroke back" {
+  tab = open_tab("/")
+  tab.point_at(wheel(:sun), 0.0, -50.0)
+  tab.pointer_down()
+  tab.point_at(wheel(:sun), 50.0, 0.0)
+  tab.press("escape")
+  tab.pointer_up()
+  expect odds_after(tab, :sun) == "40 18 30 5 7"
+}
+
+test "a second finger is ignored, and an interrupted touch changes nothing" {
+  tab = open_tab("/")
+  tab.finger_down(wheel(:sun), 0.0, -50.0)
+  tab.finger_move(wheel(:sun), 50.0, 0.0)
+  tab.finger_down(wheel(:wind), 0.0, -50.0, finger: 2)
+  tab.finger_move(wheel(:wind), -50.0, 0.0, finger: 2)
+  tab.finger_up(finger: 2)
+  expect odds_after(tab, :sun) == "15 18 30 5 32" and odds_after(tab, :wind) == "20 15 25 25 15"
+  tab.cancel_touch()
+  expect odds_after(tab, :sun) == "40 18 30 5 7"
 }
