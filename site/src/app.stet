@@ -2,10 +2,18 @@ import widgets/tooltips
 import ./rules/weather { Weather }
 import ./state/workshop
 import ./views/paint_pots { PaintPots }
+import ./views/spinner { Spinner }
 import ./views/wheel_card { WheelCard }
 
 view Page() {
   <main class="dark" on.keydown.escape={workshop.cancel_stroke()}>
+    <div class="window">
+      <header>
+        <h1>"The Forecaster’s Wheels"</h1>
+        <p>"Paint the odds of what follows what, and listen to the weather they make."</p>
+      </header>
+      <Spinner/>
+    </div>
     <div class="desk">
       <div class="toolbar">
         <PaintPots/>

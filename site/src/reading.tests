@@ -8,3 +8,8 @@ pub fn odds_after(tab: BrowserTab, weather: Weather) -> Text {
 }
 
 pub fn wheel(weather: Weather) -> Text { css("#after-{weather.name} .wheel") }
+
+// The heading of the wheel that's marked as the current weather's.
+pub fn current_wheel(tab: BrowserTab) -> Text {
+  tab.texts(css(".wheel-card.current h3")).join(", ")
+}

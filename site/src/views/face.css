@@ -5,7 +5,7 @@
 .spoke { stroke: #4a3426; stroke-width: 0.8; }
 .peg { fill: #f3dca4; stroke: #4a3426; stroke-width: 1.2; }
 
-.emblem { color: var(--paint-ink); font-size: 10px; }
+.emblem { color: var(--paint-ink); }
 
-.hub { color: var(--paint); font-size: 16px; }
+.hub { color: var(--paint); }
 .hub > circle { fill: #231b18; stroke: #d9b877; stroke-width: 1; }

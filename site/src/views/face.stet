@@ -33,7 +33,10 @@ pub view Face(rim: Rim) {
       <g data-weather={arc.weather.name}>
         <path class="wedge" d={outline(arc)}/>
         if arc.size >= smallest_labeled_wedge {
-          <g class="emblem" transform="translate({point(middle(arc), 35.0)}) translate(-5 -5)">
+          <g
+            class="emblem"
+            transform="translate({point(middle(arc), 35.0)}) scale(0.42) translate(-12 -12)"
+          >
             <WeatherIcon weather={arc.weather}/>
           </g>
         }
@@ -53,6 +56,6 @@ pub view Face(rim: Rim) {
 pub view Hub(weather: Weather) {
   <g class="hub" data-weather={weather.name}>
     <circle r="14"/>
-    <g transform="translate(-8 -8)"><WeatherIcon weather={weather}/></g>
+    <g transform="scale(0.68) translate(-12 -12)"><WeatherIcon weather={weather}/></g>
   </g>
 }

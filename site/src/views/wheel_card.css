@@ -9,6 +9,12 @@
   transition: border-color 0.6s, background-color 0.6s;
 }
 
+.wheel-card.current { border-color: var(--paint); background: color-mix(in srgb, var(--paint) 9%, var(--panel)); }
+
+header button { padding: 0.2rem 0.45rem; border-radius: 1rem; color: var(--faint); font-size: 0.75rem; }
+header button:hover { background: var(--line); color: inherit; }
+.current header button { background: var(--paint); color: var(--paint-ink); font-weight: 700; }
+
 header { display: flex; align-items: center; justify-content: space-between; min-height: 1.75rem; }
 h3 { margin: 0; font-size: 1.05rem; font-family: var(--font-heading); white-space: nowrap; }
 
@@ -27,19 +33,7 @@ h3 { margin: 0; font-size: 1.05rem; font-family: var(--font-heading); white-spac
 .slider b { text-align: end; font-variant-numeric: tabular-nums; }
 .slider.zero { color: var(--faint); }
 
-.slider input {
-  --track: linear-gradient(to right, var(--paint) var(--filled), var(--line) 0);
-  appearance: none;
-  width: 100%;
-  height: 1.5rem;
-  min-height: 0;
-  margin: 0;
-  background: var(--track) center / 100% 4px no-repeat;
-  cursor: pointer;
-}
-
-.slider input::-webkit-slider-thumb { appearance: none; width: 12px; height: 12px; border-radius: 50%; background: var(--paint); }
-.slider input::-moz-range-thumb { width: 12px; height: 12px; border: 0; border-radius: 50%; background: var(--paint); }
+.slider input { --primary: var(--paint); --input: var(--line); width: 100%; height: 1.5rem; min-height: 0; margin: 0; accent-color: var(--paint); }
 
 @media (max-width: 36rem) {
   .wheel-card { grid-template-columns: 1fr 1.15fr; align-items: center; column-gap: 0.5rem; }

@@ -1,18 +1,27 @@
 // One weather's wheel, with a slider for each of its wedges.
+import icons { Icon }
 import math { tau }
 import ../rules/weather { Weather }
+import ../state/outdoors
 import ../state/workshop
 import ./face { Face, Hub }
 
 pub view WheelCard(weather: Weather) {
+  live is_current = outdoors.weather == weather
+  live hint = if @is_current { "Now it’s {weather.name}" } else { "Skip to {weather.name}" }
+
   <section
     class="wheel-card"
+    class.current={@is_current}
     id="after-{weather.name}"
     data-weather={weather.name}
     aria-label="After {weather.name}"
   >
     <header>
       <h3>"After {weather.name}"</h3>
+      <button class="plain" aria-label={@hint} data-tip={@hint} on.click={outdoors.summon(weather)}>
+        if @is_current { "Now" } else { <Icon name={icons.skip_forward}/> }
+      </button>
     </header>
     <PaintableWheel weather={weather}/>
     <div class="sliders">
@@ -62,7 +71,6 @@ view WedgeSlider(from: Weather, to: Weather) {
       min="0"
       max="100"
       aria-label="{to.label} after {from.name}"
-      style.--filled="{@size}%"
       value={@size}
       on.input={workshop.resize(from, to, value)}
     />

@@ -1,0 +1,23 @@
+.window {
+  position: relative;
+  isolation: isolate;
+  display: grid;
+  grid-template: 1fr auto / minmax(0, 1fr) auto;
+  gap: 0.75rem;
+  min-height: max(24rem, 31vw);
+  padding: 1.25rem 1.5rem;
+}
+
+.window > header { max-width: 24rem; color: #fff; }
+h1 { margin: 0; font: 600 clamp(1.6rem, 2.6vw, 2.1rem) / 1.1 var(--font-heading); }
+h1, header > p { text-shadow: 0 1px 8px rgb(10 20 40 / 0.5); }
+header > p { max-width: 19rem; margin: 0.5rem 0 1rem; }
+
+.desk { display: grid; gap: 0.75rem; max-width: 100rem; margin: auto; padding: 0.9rem 1.25rem 2rem; }
+.toolbar { display: flex; flex-wrap: wrap; align-items: center; justify-content: space-between; gap: 0.75rem; }
+.wheels { display: grid; grid-template-columns: repeat(auto-fit, minmax(10rem, 1fr)); gap: 0.6rem; }
+
+@media (max-width: 36rem) {
+  .desk { padding-inline: 0.75rem; }
+  .wheels { grid-template-columns: 1fr; }
+}

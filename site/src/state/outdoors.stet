@@ -1,0 +1,24 @@
+// The weather as it happens.
+import ../rules/weather { Weather }
+import ../rules/world { World }
+import ../rules/yard { ticks_per_second }
+import ./preferences
+import ./workshop
+
+pub var world = World()
+
+pub live weather = @world.weather
+
+// This runs on a timer and not on frames, so that it goes on while someone reads in another tab.
+task pass_time {
+  loop {
+    await sleep(1s / ticks_per_second)
+    @world.tick(workshop.climate, preferences.pace, Random.below(100))
+  }
+}
+
+pub fn spin_now() { @world.start_spin(Random.below(100)) }
+
+pub fn summon(chosen: Weather) {
+  if chosen != @world.weather { @world.begin_spell(chosen) }
+}

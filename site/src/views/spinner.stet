@@ -1,0 +1,64 @@
+// The current weather's wheel, which spins to pick the next.
+import ../rules/rim { Rim }
+import ../rules/weather { Weather }
+import ../rules/wheel { Slot, Wheel }
+import ../rules/world { Landing, World }
+import ../rules/yard { ticks_per_second }
+import ../state/outdoors
+import ../state/preferences
+import ../state/workshop
+import ./face { Face, Hub, degrees_per_slot }
+
+// A wheel stays up for a moment after it stops, so that one can see where it landed.
+live fresh_landing: Landing? = if outdoors.world.spin is none
+    and outdoors.world.age < 2 * ticks_per_second {
+  outdoors.world.landing
+} else {
+  none
+}
+
+fn caption() -> Text {
+  if outdoors.world.spin is not none { return "Spinning…" }
+  if @fresh_landing is not none { return "It lands on {outdoors.weather.name}" }
+  seconds = outdoors.world.seconds_until_spin(preferences.pace)
+  "{outdoors.weather.label} · spins in {seconds / 60}:{(seconds % 60).zero_pad(2)}"
+}
+
+// Three whole turns, less what it takes to leave the middle of the slot under the pointer.
+fn degrees_to(slot: Slot?) -> F64 {
+  slot.map(it => 1080.0 - (F64(it) + 0.5) * degrees_per_slot) else 0.0
+}
+
+pub view Spinner() {
+  <div class="spinner-stand">
+    <svg viewBox="-60 -64 120 124" aria-hidden="true">
+      if @fresh_landing is some(landing) {
+        <Disc weather={landing.from} wheel={landing.wheel} stop={landing.slot}/>
+      } else {
+        <g class="arriving" class.turning={outdoors.world.spin is not none}>
+          <Disc
+            weather={outdoors.weather}
+            wheel={workshop.climate.wheel(outdoors.weather)}
+            stop={outdoors.world.spin?.slot}
+          />
+        </g>
+      }
+      <path class="pointer" d="M0 -43 L-5.5 -56 A6 6 0 1 1 5.5 -56 Z"/>
+    </svg>
+    <div class="plaque">
+      <p id="spin-caption">{caption()}</p>
+      <button
+        class="small"
+        aria-disabled={outdoors.world.spin is not none}
+        on.click={outdoors.spin_now()}
+      >
+        "Spin now"
+      </button>
+    </div>
+  </div>
+}
+
+view Disc(weather: Weather, wheel: Wheel, stop: Slot?) {
+  <g class="disc" style.rotate="{degrees_to(stop)}deg"><Face rim={Rim(wheel)}/></g>
+  <Hub weather={weather}/>
+}

@@ -1,0 +1,51 @@
+import test_tabs { BrowserTab, css, open_tab, wait }
+import ../reading { current_wheel }
+
+with test_tabs
+
+fn words(tab: BrowserTab) -> Text { tab.texts(css("#spin-caption")).join("") }
+
+test "the current weather's wheel picks the next when the countdown ends" {
+  tab = open_tab("/")
+  tab.type("Storm after sun", "100")
+  tab.type("Snow after storm", "100")
+  wait(10_100ms)
+  expect words(tab) == "Sun · spins in 0:07" and current_wheel(tab) == "After sun"
+  wait(7s)
+  expect words(tab) == "Spinning…"
+  wait(3s)
+  expect words(tab) == "It lands on storm" and current_wheel(tab) == "After storm"
+  wait(20s)
+  expect current_wheel(tab) == "After snow"
+}
+
+// The slot that the spinner's rotation has put under the pointer.
+fn slot_on_top(tab: BrowserTab) -> F64? {
+  style = try tab.attribute(css(".disc"), "style")
+  degrees = try (try style.cut(':').1).cut('d').0.trim().to_float()
+  (-degrees).floor_mod(360.0) / 3.6
+}
+
+test "the weather that comes is the wedge that stopped under the pointer" {
+  tab = open_tab("/")
+  for _ in 0..20 {
+    tab.click("Spin now")
+    wait(3100ms)
+    slot = slot_on_top(tab) else panic("the spinner has no rotation")
+    (_, name) = [
+      (40.0, "sun"), (58.0, "wind"), (88.0, "drizzle"), (93.0, "storm"), (100.0, "snow"),
+    ].first_where(wedge => slot < wedge.0) else panic("it's off the wheel")
+    expect words(tab) == "It lands on {name}"
+    expect tab.attribute(css(".spinner-stand .hub"), "data-weather") == "sun"
+    if name != "sun" { tab.click("Skip to sun") }
+  }
+}
+
+test "skipping to a weather calls off a spin" {
+  tab = open_tab("/")
+  tab.click("Spin now")
+  wait(1s)
+  tab.click("Skip to snow")
+  wait(5100ms)
+  expect words(tab) == "Snow · spins in 0:12"
+}
