@@ -17,6 +17,11 @@ header > p { max-width: 19rem; margin: 0.5rem 0 1rem; }
 .toolbar { display: flex; flex-wrap: wrap; align-items: center; justify-content: space-between; gap: 0.75rem; }
 .wheels { display: grid; grid-template-columns: repeat(auto-fit, minmax(10rem, 1fr)); gap: 0.6rem; }
 
+@media (min-width: 75rem) {
+  .desk { grid-template-columns: minmax(0, 1fr) max(17.5rem, 21%); align-items: start; }
+  .toolbar { grid-column: 1 / -1; }
+}
+
 @media (max-width: 36rem) {
   .desk { padding-inline: 0.75rem; }
   .wheels { grid-template-columns: 1fr; }

@@ -1,6 +1,7 @@
 import widgets/tooltips
 import ./rules/weather { Weather }
 import ./state/workshop
+import ./views/forecast_panel { ForecastPanel }
 import ./views/paint_pots { PaintPots }
 import ./views/spinner { Spinner }
 import ./views/wheel_card { WheelCard }
@@ -21,6 +22,7 @@ view Page() {
       <div class="wheels">
         for weather in Weather.all { <WheelCard weather={weather}/> }
       </div>
+      <ForecastPanel/>
     </div>
     <tooltips.Tooltips/>
   </main>

@@ -8,7 +8,7 @@
 //
 // There are only 3,125 ways to draw the arrows. Trying them all needs no division, and no special
 // case for traps, for cycles or for weather that can't be reached.
-import ./climate { Climate }
+import ./climate { Climate, Group }
 import ./weather { Weather }
 
 const ways_to_draw_arrows = 5.pow(5)
@@ -18,6 +18,10 @@ pub type Forecast { parts: [Size; 5] }
   claim @parts.sum() > 0
 
 pub fn Forecast.part(self, weather: Weather) -> Size { @parts[Int(weather)] }
+
+pub fn Forecast.part_in(self, group: Group) -> Int {
+  group.members().sum(weather => @part(weather))
+}
 
 pub fn Forecast.whole(self) -> Int { @parts.sum() }
 

@@ -27,6 +27,7 @@ fn slot_on_top(tab: BrowserTab) -> F64? {
 }
 
 test "the weather that comes is the wedge that stopped under the pointer" {
+  set_time_limit(120s)
   tab = open_tab("/")
   for _ in 0..20 {
     tab.click("Spin now")

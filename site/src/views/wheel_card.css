@@ -16,7 +16,7 @@ header button:hover { background: var(--line); color: inherit; }
 .current header button { background: var(--paint); color: var(--paint-ink); font-weight: 700; }
 
 header { display: flex; align-items: center; justify-content: space-between; min-height: 1.75rem; }
-h3 { margin: 0; font-size: 1.05rem; font-family: var(--font-heading); white-space: nowrap; }
+h2 { margin: 0; font-size: 1.05rem; font-family: var(--font-heading); white-space: nowrap; }
 
 .wheel { width: 100%; max-width: 15rem; justify-self: center; touch-action: none; user-select: none; cursor: grab; }
 .wheel:active { cursor: grabbing; }

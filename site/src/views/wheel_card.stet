@@ -18,7 +18,7 @@ pub view WheelCard(weather: Weather) {
     aria-label="After {weather.name}"
   >
     <header>
-      <h3>"After {weather.name}"</h3>
+      <h2>"After {weather.name}"</h2>
       <button class="plain" aria-label={@hint} data-tip={@hint} on.click={outdoors.summon(weather)}>
         if @is_current { "Now" } else { <Icon name={icons.skip_forward}/> }
       </button>

@@ -1,0 +1,38 @@
+// How the forecast is put into words.
+import ./climate { Climate, Group }
+import ./forecast { Forecast }
+import ./weather { Weather }
+
+// Rounds to a tenth, but never so that something possible reads as 0% or something unsure as 100%.
+pub fn percent_text(part: Int, whole: Int) -> Text {
+  if part == 0 { return "0%" }
+  if part == whole { return "100%" }
+  match (2000 * part + whole) / (2 * whole) {
+    0 => "<0.1%"
+    1000 => ">99.9%"
+    tenths => "{tenths / 10}.{tenths % 10}%"
+  }
+}
+
+expect percent_text(2, 3) == "66.7%" and percent_text(1, 3) == "33.3%"
+expect percent_text(1, 9999) == "<0.1%" and percent_text(9998, 9999) == ">99.9%"
+
+pub fn trap_warning(trap: Group) -> Text {
+  names = trap.members().map(weather => Text(weather.name))
+  last = names.size - 1
+  if last == 0 { return "The wheels can never leave {names[0]}." }
+  "The wheels can never leave the round of {names[..last].join(", ")} and {names[last]}."
+}
+
+pub fn trap_outlook(trap: Group, forecast: Forecast, now: Weather) -> Text {
+  part = forecast.part_in(trap)
+  if trap.has(now) { return "They’re caught there now." }
+  if part == 0 { return "They can’t get there from {now.name}." }
+  if part == forecast.whole() { return "Sooner or later they’ll end there." }
+  "The chance of ending there is {percent_text(part, forecast.whole())}."
+}
+
+// Says why a weather has no share.
+pub fn absence(climate: Climate, now: Weather, weather: Weather) -> Text {
+  if climate.reach(now).has(weather) { "dies out" } else { "can’t be reached" }
+}

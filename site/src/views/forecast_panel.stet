@@ -1,0 +1,55 @@
+import icons { Icon }
+import ../rules/forecast { Forecast }
+import ../rules/weather { Weather }
+import ../rules/wording { absence, percent_text, trap_outlook, trap_warning }
+import ../state/outdoors
+import ../state/workshop
+import ./symbols { WeatherIcon }
+
+live forecast = Forecast(workshop.climate, outdoors.weather)
+live traps = workshop.climate.traps()
+live endings = @traps.count(trap => @forecast.part_in(trap) > 0)
+
+pub view ForecastPanel() {
+  <section class="forecast" aria-labelledby="forecast-title">
+    <h2 id="forecast-title">"The long-run forecast"</h2>
+    <p class="basis">
+      "Shares of the time from this {outdoors.weather.name} on"
+      if @endings > 1 { ", averaged over {@endings} possible endings" }
+    </p>
+    <ul>
+      for weather in Weather.all { <Share weather={weather}/> }
+    </ul>
+    <div class="warnings" role="status">
+      for i, trap in @traps key i {
+        <p class="trap">
+          <Icon name={icons.triangle_alert}/>
+          <span>
+            <b>{trap_warning(trap)}</b>" {trap_outlook(trap, @forecast, outdoors.weather)}"
+          </span>
+        </p>
+      }
+      if @traps.is_empty() {
+        <p><Icon name={icons.refresh_cw}/>"Nothing gets stuck. Every weather comes round again."</p>
+      }
+    </div>
+  </section>
+}
+
+view Share(weather: Weather) {
+  live part = @forecast.part(weather)
+  live percent = 100.0 * F64(@part) / F64(@forecast.whole())
+
+  <li data-weather={weather.name}>
+    <span class="symbol"><WeatherIcon weather={weather}/></span>
+    <div>{weather.label}</div>
+    if @part == 0 {
+      <div class="absence">{absence(workshop.climate, outdoors.weather, weather)}</div>
+    } else {
+      <svg class="bar" aria-hidden="true">
+        <rect width="{@percent.round_to(1)}%" height="100%"/>
+      </svg>
+    }
+    <div class="figure">{percent_text(@part, @forecast.whole())}</div>
+  </li>
+}

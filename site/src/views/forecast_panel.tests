@@ -1,0 +1,57 @@
+import test_tabs { BrowserTab, css, open_tab }
+import ../reading { open_with }
+
+with test_tabs
+
+fn shares(tab: BrowserTab) -> List<Text> { tab.texts(css(".forecast li")) }
+
+fn warnings(tab: BrowserTab) -> List<Text> { tab.texts(css(".warnings p")) }
+
+test "five wheels that are alike give their own odds as the shares" {
+  tab = open_with(["40.30.15.10.5"; 5].join("-"))
+  expect shares(tab) == ["Sun 40.0%", "Wind 30.0%", "Drizzle 15.0%", "Storm 10.0%", "Snow 5.0%"]
+  expect tab.attribute(css(".forecast [data-weather=drizzle] rect"), "width") == "15%"
+  expect warnings(tab) == ["Nothing gets stuck. Every weather comes round again."]
+}
+
+test "filling a wheel with its own weather brings a warning, and a way out clears it" {
+  tab = open_tab("/")
+  tab.type("Snow after snow", "100")
+  expect shares(tab) == [
+    "Sun dies out 0%",
+    "Wind dies out 0%",
+    "Drizzle dies out 0%",
+    "Storm dies out 0%",
+    "Snow 100%",
+  ]
+  expect warnings(tab) == ["The wheels can never leave snow. Sooner or later they’ll end there."]
+  tab.type("Snow after snow", "99")
+  expect warnings(tab) == ["Nothing gets stuck. Every weather comes round again."]
+}
+
+// From wind, the odds are 30 to 10 that rain wins. Drizzle is then twice as hard to leave as storm.
+test "with two traps, the forecast depends on the weather now" {
+  tab = open_with("50.50.0.0.0-40.20.0.30.10-0.0.75.25.0-0.0.50.50.0-0.0.0.0.100")
+  expect shares(tab)
+    == ["Sun dies out 0%", "Wind dies out 0%", "Drizzle 50.0%", "Storm 25.0%", "Snow 25.0%"]
+  expect tab.texts(css(".basis"))
+    == ["Shares of the time from this sun on, averaged over 2 possible endings"]
+  expect warnings(tab) == [
+    "The wheels can never leave the round of drizzle and storm. The chance of ending there is 75.0%.",
+    "The wheels can never leave snow. The chance of ending there is 25.0%.",
+  ]
+
+  tab.click("Skip to storm")
+  expect shares(tab) == [
+    "Sun can’t be reached 0%",
+    "Wind can’t be reached 0%",
+    "Drizzle 66.7%",
+    "Storm 33.3%",
+    "Snow can’t be reached 0%",
+  ]
+  expect tab.texts(css(".basis")) == ["Shares of the time from this storm on"]
+  expect warnings(tab) == [
+    "The wheels can never leave the round of drizzle and storm. They’re caught there now.",
+    "The wheels can never leave snow. They can’t get there from storm.",
+  ]
+}
