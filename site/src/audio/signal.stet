@@ -37,7 +37,13 @@ pub fn Drift.advance(edit self, step: F64) {
 }
 
 // A state-variable filter, in Andrew Simper's form, which stays stable while it's being retuned.
-pub data Filter { slope: F64 = 0.0, scale: F64 = 0.0, band_state: F64 = 0.0, low_state: F64 = 0.0, band: F64 = 0.0 }
+pub data Filter {
+  slope: F64 = 0.0,
+  scale: F64 = 0.0,
+  band_state: F64 = 0.0,
+  low_state: F64 = 0.0,
+  band: F64 = 0.0,
+}
 
 pub fn Filter.tune(edit self, hertz: F64, resonance: F64 = 0.7) {
   @slope = (pi * hertz / sample_rate).tan()
