@@ -1,7 +1,9 @@
+import widgets/toasts
 import widgets/tooltips
 import ./rules/weather { Weather }
 import ./state/workshop
 import ./views/forecast_panel { ForecastPanel }
+import ./views/listen { ListenControls }
 import ./views/paint_pots { PaintPots }
 import ./views/spinner { Spinner }
 import ./views/wheel_card { WheelCard }
@@ -12,6 +14,7 @@ view Page() {
       <header>
         <h1>"The Forecaster’s Wheels"</h1>
         <p>"Paint the odds of what follows what, and listen to the weather they make."</p>
+        <ListenControls/>
       </header>
       <Spinner/>
     </div>
@@ -24,6 +27,7 @@ view Page() {
       </div>
       <ForecastPanel/>
     </div>
+    <toasts.ToastList/>
     <tooltips.Tooltips/>
   </main>
 }

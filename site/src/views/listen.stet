@@ -1,0 +1,24 @@
+import icons { Icon }
+import ../state/preferences
+import ../state/speaker
+
+pub view ListenControls() {
+  <div class="listen">
+    <button class="primary" on.click={speaker.toggle()}>
+      if speaker.is_listening {
+        <Icon name={icons.volume_x}/>"Mute"
+      } else {
+        <Icon name={icons.headphones}/>"Listen"
+      }
+    </button>
+    <Icon name={icons.volume_2}/>
+    <input
+      type="range"
+      min="0"
+      max="100"
+      aria-label="Volume"
+      value={preferences.volume}
+      on.input={preferences.set_volume(value)}
+    />
+  </div>
+}
