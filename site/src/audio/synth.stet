@@ -18,7 +18,7 @@ table wind_in(weather: Weather) -> F64 {
 }
 
 table rain_in(weather: Weather) -> F64 {
-  :drizzle => 0.3
+  :drizzle => 0.36
   :storm   => 1.0
   else     => 0.0
 }
@@ -103,7 +103,7 @@ fn Synth.glide(edit self, seconds: F64) {
   @wind = eased(@wind, wind_in(@cue.weather), 0.7 * seconds)
   @rain = eased(@rain, rain_in(@cue.weather), 0.9 * seconds)
   @muffle = eased(@muffle, @cue.snow.sqrt(), 2.0 * seconds)
-  @gain = eased(@gain, 2.0 * (F64(@cue.volume) / 100.0).powi(2), 12.0 * seconds)
+  @gain = eased(@gain, 3.0 * (F64(@cue.volume) / 100.0).powi(2), 12.0 * seconds)
 }
 
 // Starts the sounds that come at random.

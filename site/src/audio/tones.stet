@@ -56,7 +56,7 @@ pub fn barrel_drip(edit noise: Noise) -> Tone {
     hertz: noise.between(430.0, 620.0),
     glide: noise.between(2.0, 3.2),
     seconds: 0.17,
-    loudness: noise.between(0.2, 0.3),
+    loudness: noise.between(0.14, 0.24),
     pan: 0.25,
   }
 }
@@ -66,7 +66,7 @@ pub fn bucket_drip(edit noise: Noise) -> Tone {
     hertz: noise.between(1050.0, 1400.0),
     glide: noise.between(1.2, 1.9),
     seconds: 0.12,
-    loudness: noise.between(0.11, 0.18),
+    loudness: noise.between(0.08, 0.14),
     pan: 0.7,
   }
 }
