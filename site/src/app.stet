@@ -1,6 +1,7 @@
 import widgets/toasts
 import widgets/tooltips
 import ./rules/weather { Weather }
+import ./scene/scene { Scene }
 import ./state/workshop
 import ./views/forecast_panel { ForecastPanel }
 import ./views/listen { ListenControls }
@@ -11,6 +12,7 @@ import ./views/wheel_card { WheelCard }
 view Page() {
   <main class="dark" on.keydown.escape={workshop.cancel_stroke()}>
     <div class="window">
+      <Scene/>
       <header>
         <h1>"The Forecaster’s Wheels"</h1>
         <p>"Paint the odds of what follows what, and listen to the weather they make."</p>

@@ -1,0 +1,35 @@
+import ../rules/yard { full_level }
+import ../state/outdoors
+import ./land { Land }
+import ./sky { Sky }
+
+// Leaves stay down while they're wet or under snow.
+live leaves_fly = outdoors.weather is :wind | :storm
+  and outdoors.world.yard.wetness + outdoors.world.yard.snow < full_level / 2
+
+pub view Scene() {
+  <div
+    class="scene"
+    data-weather={outdoors.weather.name}
+    role="img"
+    aria-label="A cottage and its yard in the {outdoors.weather.name}"
+  >
+    <svg viewBox="0 0 1600 900" preserveAspectRatio="xMidYMax slice" stroke-linecap="round">
+      <Sky/>
+      <Land/>
+      <rect class="gloom" width="1600" height="900"/>
+    </svg>
+    <div class="air">
+      for distance in 0..2 {
+        <div
+          class="rain"
+          class.far={distance > 0}
+          class.shown={outdoors.weather is :drizzle | :storm}
+        ></div>
+        <div class="flakes" class.far={distance > 0} class.shown={outdoors.weather == :snow}></div>
+      }
+      <div class="gusts" class.shown={outdoors.weather == :wind}></div>
+      <div class="leaves" class.shown={@leaves_fly}></div>
+    </div>
+  </div>
+}
