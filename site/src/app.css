@@ -5,7 +5,7 @@
   grid-template: 1fr auto / minmax(0, 1fr) auto;
   gap: 0.75rem;
   min-height: max(24rem, 31vw);
-  padding: 1.25rem 1.5rem;
+  padding: 1.25rem 1.25rem 0.6rem;
 }
 
 .window > header { max-width: 24rem; color: #fff; }

@@ -5,6 +5,7 @@ import ./scene/scene { Scene }
 import ./state/workshop
 import ./views/forecast_panel { ForecastPanel }
 import ./views/listen { ListenControls }
+import ./views/memory { Memory }
 import ./views/paint_pots { PaintPots }
 import ./views/spinner { Spinner }
 import ./views/wheel_card { WheelCard }
@@ -19,6 +20,7 @@ view Page() {
         <ListenControls/>
       </header>
       <Spinner/>
+      <Memory/>
     </div>
     <div class="desk">
       <div class="toolbar">

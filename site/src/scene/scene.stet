@@ -1,5 +1,7 @@
 import ../rules/yard { full_level }
 import ../state/outdoors
+import ./birds { Birds }
+import ./cottage { Cottage, ReadingWindow }
 import ./land { Land }
 import ./sky { Sky }
 
@@ -17,7 +19,10 @@ pub view Scene() {
     <svg viewBox="0 0 1600 900" preserveAspectRatio="xMidYMax slice" stroke-linecap="round">
       <Sky/>
       <Land/>
+      <Cottage/>
+      <Birds/>
       <rect class="gloom" width="1600" height="900"/>
+      <ReadingWindow/>
     </svg>
     <div class="air">
       for distance in 0..2 {

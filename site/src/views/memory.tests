@@ -1,0 +1,45 @@
+import test_tabs { BrowserTab, css, wait }
+import ../reading { open_with }
+
+with test_tabs
+
+// Each weather stays until the test skips to another.
+const standstill = "100.0.0.0.0-0.100.0.0.0-0.0.100.0.0-0.0.0.100.0-0.0.0.0.100"
+
+fn gauges(tab: BrowserTab) -> List<Text> { tab.texts(css(".gauge dd")) }
+
+test "the gutters drip each drop that they've caught, and then stop" {
+  tab = open_with(standstill)
+  wait(100ms)
+  expect gauges(tab) == ["0 drops", "dry", "none", "3 singing"] and tab.count(css(".drip")) == 0
+
+  // Each gutter catches five drops of drizzle a second.
+  tab.click("Skip to drizzle")
+  wait(2s)
+  expect gauges(tab) == ["20 drops", "damp", "none", "2 leaving"]
+  expect tab.attribute(css("#roof-gutter .water"), "height") == "1.25"
+  expect tab.attribute(css("#porch-gutter .water"), "height") == "2.5"
+
+  tab.click("Skip to sun")
+  wait(1m)
+  expect gauges(tab) == ["0 drops", "dry", "none", "5 singing"]
+  expect tab.count(css(".drip[data-number='9']")) == 2
+    and tab.count(css(".drip[data-number='10']")) == 0
+}
+
+test "birds come back after a quiet spell, even while the tab is hidden" {
+  tab = open_with(standstill)
+  tab.click("Skip to storm")
+  wait(15_100ms)
+  expect gauges(tab)[1..] == ["sodden", "none", "sheltering"]
+  tab.click("Skip to snow")
+  wait(11s)
+  expect gauges(tab)[3] == "still wary" and tab.count(css(".bird.perched")) == 0
+  tab.hide()
+  wait(6s)
+  tab.show()
+  expect gauges(tab)[1..] == ["sodden", "a blanket", "2 singing"]
+    and tab.count(css(".bird.perched")) == 2
+  expect [1, 2, 3].map(n => tab.name_of(css(".lately span:nth-child({n})")))
+    == ["Sun", "Storm", "Snow"]
+}
