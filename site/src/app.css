@@ -14,12 +14,10 @@ h1, header > p { text-shadow: 0 1px 8px rgb(10 20 40 / 0.5); }
 header > p { max-width: 19rem; margin: 0.5rem 0 1rem; }
 
 .desk { display: grid; gap: 0.75rem; max-width: 100rem; margin: auto; padding: 0.9rem 1.25rem 2rem; }
-.toolbar { display: flex; flex-wrap: wrap; align-items: center; justify-content: space-between; gap: 0.75rem; }
 .wheels { display: grid; grid-template-columns: repeat(auto-fit, minmax(10rem, 1fr)); gap: 0.6rem; }
 
 @media (min-width: 75rem) {
   .desk { grid-template-columns: minmax(0, 1fr) max(17.5rem, 21%); align-items: start; }
-  .toolbar { grid-column: 1 / -1; }
 }
 
 @media (max-width: 36rem) {

@@ -1,3 +1,4 @@
+import widgets/shortcuts
 import widgets/toasts
 import widgets/tooltips
 import ./rules/weather { Weather }
@@ -6,12 +7,29 @@ import ./state/workshop
 import ./views/forecast_panel { ForecastPanel }
 import ./views/listen { ListenControls }
 import ./views/memory { Memory }
-import ./views/paint_pots { PaintPots }
 import ./views/spinner { Spinner }
+import ./views/toolbar { Toolbar }
 import ./views/wheel_card { WheelCard }
 
+type Shortcut = undo | redo
+
+const commands = [
+  shortcuts.Command { id: Shortcut.undo, label: "Undo", keys: "mod+z" },
+  shortcuts.Command { id: Shortcut.redo, label: "Redo", keys: "mod+shift+z" },
+]
+
+var keys = shortcuts.Listener()
+
+fn press(event: KeyEvent) {
+  match @keys.press(event, commands) {
+    some(:undo) => workshop.undo_change()
+    some(:redo) => workshop.redo_change()
+    none => if event.key == "Escape" { workshop.cancel_stroke() }
+  }
+}
+
 view Page() {
-  <main class="dark" on.keydown.escape={workshop.cancel_stroke()}>
+  <main class="dark" on.keydown={press(event)}>
     <div class="window">
       <Scene/>
       <header>
@@ -23,9 +41,7 @@ view Page() {
       <Memory/>
     </div>
     <div class="desk">
-      <div class="toolbar">
-        <PaintPots/>
-      </div>
+      <Toolbar/>
       <div class="wheels">
         for weather in Weather.all { <WheelCard weather={weather}/> }
       </div>

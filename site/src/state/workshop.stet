@@ -1,5 +1,6 @@
 // The climate that the person is making, which is saved in their browser.
 import storage
+import extra/undo
 import ../rules/climate { Climate }
 import ../rules/recipe { Preset, read_recipe, write_recipe }
 import ../rules/rim { Rim }
@@ -14,12 +15,13 @@ data Slide { from: Weather, to: Weather, before: Wheel }
 // A stroke that's under way. It isn't saved until its pointer lifts.
 data Drag { pointer: Int, weather: Weather, stroke: Stroke }
 
-live saved_recipe = storage.slot("wheels", Text())
+live saved_recipe = storage.slot("wheels", Text(), on.outside_change: forget_history())
 live saved = read_recipe(@saved_recipe.value) else Preset.changeable.climate()
 
 var slide: Slide? = none
 var drag: Drag? = none
 pub var brush: Weather? = none
+pub var history = undo.History<Climate>.new()
 
 // The wheels as they're shown, which are the ones that spin and that the forecast is made from.
 pub live climate = match @drag {
@@ -43,7 +45,29 @@ fn end_gestures() {
 }
 
 pub fn set_climate(next: Climate) {
-  save(next)
+  if next != @saved {
+    @history.record(@saved)
+    save(next)
+  }
+
+  end_gestures()
+}
+
+pub fn undo_change() {
+  var restored = copy @saved
+  if @history.undo(edit restored) { save(restored) }
+  end_gestures()
+}
+
+pub fn redo_change() {
+  var restored = copy @saved
+  if @history.redo(edit restored) { save(restored) }
+  end_gestures()
+}
+
+// Once another tab has changed the wheels, going back here would erase its work.
+fn forget_history() {
+  @history.clear()
   end_gestures()
 }
 
