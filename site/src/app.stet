@@ -1,3 +1,4 @@
+import widgets/dialog
 import widgets/shortcuts
 import widgets/toasts
 import widgets/tooltips
@@ -47,6 +48,7 @@ view Page() {
       </div>
       <ForecastPanel/>
     </div>
+    <dialog.ConfirmDialog/>
     <toasts.ToastList/>
     <tooltips.Tooltips/>
   </main>

@@ -29,6 +29,8 @@ pub live climate = match @drag {
   none => @saved
 }
 
+pub live preset = Preset.all.first_where(it => it.climate() == @saved)
+
 pub fn rim_of(weather: Weather) -> Rim {
   if @drag is some(drag) and drag.weather == weather {
     drag.stroke.rim()

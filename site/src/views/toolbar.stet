@@ -1,6 +1,7 @@
 import icons { Icon }
 import ../rules/recipe { Preset }
 import ../rules/world { Pace }
+import ../state/links
 import ../state/preferences
 import ../state/workshop
 import ./paint_pots { PaintPots }
@@ -17,32 +18,30 @@ pub view Toolbar() {
         </select>
       </label>
       <div class="buttons">
-        <button
-          class="ghost icon"
-          aria-label="Undo"
-          data-tip="Undo"
+        <IconButton
+          label="Undo"
           disabled={not workshop.history.can_undo()}
           on.click={workshop.undo_change()}
         >
           <Icon name={icons.undo_2}/>
-        </button>
-        <button
-          class="ghost icon"
-          aria-label="Redo"
-          data-tip="Redo"
+        </IconButton>
+        <IconButton
+          label="Redo"
           disabled={not workshop.history.can_redo()}
           on.click={workshop.redo_change()}
         >
           <Icon name={icons.redo_2}/>
-        </button>
+        </IconButton>
+        <IconButton label="Copy a link" on.click={links.copy_link()}>
+          <Icon name={icons.link}/>
+        </IconButton>
       </div>
     </div>
   </div>
 }
 
 view ClimatePicker() {
-  live matching = Preset.all.first_where(preset => preset.climate() == workshop.climate)
-  live chosen: Text = @matching?.name else "own"
+  live chosen: Text = workshop.preset?.name else "own"
 
   <label>
     "Climate"
@@ -52,8 +51,12 @@ view ClimatePicker() {
         if Preset.from_name(value) is some(preset) { workshop.set_climate(preset.climate()) }
       }
     >
-      if @matching is none { <option value="own">"Your own"</option> }
+      if workshop.preset is none { <option value="own">"Your own"</option> }
       for preset in Preset.all { <option value={preset.name}>{preset.label}</option> }
     </select>
   </label>
+}
+
+view IconButton(label: Str, children: view(), ...button) {
+  <button class="ghost icon" aria-label={label} data-tip={label} ...>children()</button>
 }
