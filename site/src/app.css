@@ -8,10 +8,12 @@
   padding: 1.25rem 1.25rem 0.6rem;
 }
 
+.window.whole { min-height: 100dvh; }
 .window > header { max-width: 24rem; color: #fff; }
 h1 { margin: 0; font: 600 clamp(1.6rem, 2.6vw, 2.1rem) / 1.1 var(--font-heading); }
 h1, header > p { text-shadow: 0 1px 8px rgb(10 20 40 / 0.5); }
 header > p { max-width: 19rem; margin: 0.5rem 0 1rem; }
+header > button { margin-top: 0.5rem; border: 0; background: var(--glass); }
 
 .desk { display: grid; gap: 0.75rem; max-width: 100rem; margin: auto; padding: 0.9rem 1.25rem 2rem; }
 .wheels { display: grid; grid-template-columns: repeat(auto-fit, minmax(10rem, 1fr)); gap: 0.6rem; }

@@ -1,3 +1,4 @@
+import icons { Icon }
 import widgets/dialog
 import widgets/shortcuts
 import widgets/toasts
@@ -19,6 +20,7 @@ const commands = [
   shortcuts.Command { id: Shortcut.redo, label: "Redo", keys: "mod+shift+z" },
 ]
 
+var is_reading = false
 var keys = shortcuts.Listener()
 
 fn press(event: KeyEvent) {
@@ -31,25 +33,40 @@ fn press(event: KeyEvent) {
 
 view Page() {
   <main class="dark" on.keydown={press(event)}>
-    <div class="window">
+    <div class="window" class.whole={@is_reading}>
       <Scene/>
-      <header>
-        <h1>"The Forecaster’s Wheels"</h1>
-        <p>"Paint the odds of what follows what, and listen to the weather they make."</p>
-        <ListenControls/>
-      </header>
+      <Masthead/>
       <Spinner/>
       <Memory/>
     </div>
-    <div class="desk">
-      <Toolbar/>
-      <div class="wheels">
-        for weather in Weather.all { <WheelCard weather={weather}/> }
-      </div>
-      <ForecastPanel/>
-    </div>
+    if not @is_reading { <Desk/> }
     <dialog.ConfirmDialog/>
     <toasts.ToastList/>
     <tooltips.Tooltips/>
   </main>
+}
+
+view Masthead() {
+  <header>
+    <h1>"The Forecaster’s Wheels"</h1>
+    <p>"Paint the odds of what follows what, and listen to the weather they make."</p>
+    <ListenControls/>
+    <button class="small" on.click={@is_reading = not @is_reading}>
+      if @is_reading {
+        <Icon name={icons.paintbrush}/>"Back to the wheels"
+      } else {
+        <Icon name={icons.book_open}/>"Just the view"
+      }
+    </button>
+  </header>
+}
+
+view Desk() {
+  <div class="desk">
+    <Toolbar/>
+    <div class="wheels">
+      for weather in Weather.all { <WheelCard weather={weather}/> }
+    </div>
+    <ForecastPanel/>
+  </div>
 }

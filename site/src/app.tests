@@ -1,0 +1,34 @@
+import test_tabs { css, open_tab, wait }
+import ./reading { current_wheel }
+
+with test_tabs
+
+test "the weather goes on while the wheels are put away" {
+  tab = open_tab("/")
+  tab.type("Climate", "Clockwork")
+  tab.click("Just the view")
+  expect tab.count(css(".wheel-card")) == 0
+  wait(21s)
+  tab.click("Back to the wheels")
+  expect current_wheel(tab) == "After wind"
+}
+
+test "the page fits a phone and a tablet" {
+  tab = open_tab("/")
+  tab.type("Climate", "Two fates")
+  for width in [340, 390, 768, 1200] {
+    tab.resize(width, 800)
+    expect not tab.overflows_horizontally(css("html, .wheel-card, .forecast li"))
+  }
+}
+
+test "after any fiddling, each wheel shows a total of a hundred" {
+  set_time_limit(120s)
+  tab = open_tab("/")
+  tab.run_random_steps(60)
+  tab.visit("/")
+  for weather in Weather.all {
+    sizes = tab.texts(css("#after-{weather.name} .slider b")).filter_map(text => text.to_int())
+    expect sizes.sum() == 100
+  }
+}
