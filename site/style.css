@@ -9,7 +9,7 @@
   --desk: #141a24;
   --panel: #1c2431;
   --line: #323d4f;
-  --glass: rgb(16 22 32 / 0.8);
+  --glass: rgb(20 28 41 / 0.93);
   --faint: #97a3b6;
 }
 

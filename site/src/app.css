@@ -4,7 +4,7 @@
   display: grid;
   grid-template: 1fr auto / minmax(0, 1fr) auto;
   gap: 0.75rem;
-  min-height: max(24rem, 31vw);
+  min-height: max(24rem, 31vw, min(100dvh - 17rem - 13vw, 45vw));
   padding: 1.25rem 1.25rem 0.6rem;
 }
 
@@ -15,14 +15,25 @@ h1, header > p { text-shadow: 0 1px 8px rgb(10 20 40 / 0.5); }
 header > p { max-width: 19rem; margin: 0.5rem 0 1rem; }
 header > button { margin-top: 0.5rem; border: 0; background: var(--glass); }
 
-.desk { display: grid; gap: 0.75rem; max-width: 100rem; margin: auto; padding: 0.9rem 1.25rem 2rem; }
-.wheels { display: grid; grid-template-columns: repeat(auto-fit, minmax(10rem, 1fr)); gap: 0.6rem; }
+/* The five wheels and the forecast make six cells, in one, two, three or six columns. */
+.desk { display: grid; gap: 0.75rem 0.6rem; max-width: 100rem; margin: auto; padding: 0.9rem 1.25rem; }
+
+@media (min-width: 36rem) {
+  .desk { grid-template-columns: repeat(2, minmax(0, 1fr)); }
+}
+
+@media (min-width: 52rem) {
+  .desk { grid-template-columns: repeat(3, minmax(0, 1fr)); }
+}
 
 @media (min-width: 75rem) {
-  .desk { grid-template-columns: minmax(0, 1fr) max(17.5rem, 21%); align-items: start; }
+  .desk { grid-template-columns: repeat(5, minmax(0, 1fr)) max(17.5rem, 21%); align-items: start; }
+}
+
+@media (max-width: 60rem) {
+  .window { min-height: 38rem; }
 }
 
 @media (max-width: 36rem) {
-  .desk { padding-inline: 0.75rem; }
-  .wheels { grid-template-columns: 1fr; }
+  .window, .desk { padding-inline: 0.75rem; }
 }

@@ -64,9 +64,7 @@ view Masthead() {
 view Desk() {
   <div class="desk">
     <Toolbar/>
-    <div class="wheels">
-      for weather in Weather.all { <WheelCard weather={weather}/> }
-    </div>
+    for weather in Weather.all { <WheelCard weather={weather}/> }
     <ForecastPanel/>
   </div>
 }

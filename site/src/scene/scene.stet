@@ -21,7 +21,7 @@ pub view Scene() {
       <Land/>
       <Cottage/>
       <Birds/>
-      <rect class="gloom" width="1600" height="900"/>
+      <rect class="gloom" y="-900" width="1600" height="1800"/>
       <ReadingWindow/>
     </svg>
     <div class="air">

@@ -1,4 +1,5 @@
 // The scene is 1600 by 900. A wide window shows only its lower half, and a phone only its middle.
+// The sky goes on above the top, for a window that's very tall.
 import ../rules/yard { fraction }
 import ../state/outdoors
 
@@ -6,8 +7,8 @@ const rainbow_hues = [5, 32, 55, 130, 205, 265]
 
 // Each cloud's place and size.
 const clouds = [
-  (120, 600, 1.0), (520, 490, 1.2), (800, 250, 1.5), (1150, 470, 1.0), (1380, 620, 0.8),
-  (300, 150, 1.3),
+  (370, 645, 0.8), (590, 505, 1.1), (800, 250, 1.5), (1150, 470, 1.0), (1380, 620, 0.8),
+  (380, 170, 1.2),
 ]
 
 live rainbow = if outdoors.weather == :sun {
@@ -18,11 +19,12 @@ live rainbow = if outdoors.weather == :sun {
 
 pub view Sky() {
   <g class="sky" data-weather={outdoors.weather.name}>
-    <linearGradient id="sky-colors" x2="0" y2="1">
-      <stop class="zenith" offset="0.45"/>
+    <linearGradient id="sky-colors" gradientUnits="userSpaceOnUse" x2="0" y2="900">
+      <stop class="zenith" offset="0.15"/>
+      <stop class="midway" offset="0.55"/>
       <stop class="horizon" offset="0.85"/>
     </linearGradient>
-    <rect width="1600" height="900" fill="url(#sky-colors)"/>
+    <rect y="-900" width="1600" height="1800" fill="url(#sky-colors)"/>
     <g class="sunshine" transform="translate(935 485)">
       <circle r="105" opacity="0.08"/>
       <circle r="66" opacity="0.18"/>
@@ -30,7 +32,7 @@ pub view Sky() {
     </g>
     <g class="rainbow" opacity={@rainbow.round_to(1)}>
       for band, hue in rainbow_hues key band {
-        <circle cx="790" cy="860" r={410 - 9 * band} stroke="hsl({hue} 90% 68%)"/>
+        <circle cx="600" cy="790" r={310 - 8 * band} stroke="hsl({hue} 90% 68%)"/>
       }
     </g>
     <Overcast/>
@@ -51,7 +53,7 @@ view Overcast() {
   <g class="overcast">
     for bank in 0..3 {
       <g opacity="0.4" transform="translate({-70 * bank} {-130 * bank})">
-        <rect width="1800" height="430"/>
+        <rect y="-900" width="1800" height="1330"/>
         for i in 0..12 {
           <ellipse cx={160 * i} cy="420" rx="130" ry={55 + i * 23 % 45}/>
         }
@@ -62,7 +64,7 @@ view Overcast() {
 
 view Lightning() {
   <g class="lightning">
-    <rect width="1600" height="900" opacity="0.2"/>
+    <rect y="-900" width="1600" height="1800" opacity="0.2"/>
     <path
       transform="translate({400 + outdoors.world.thunderclaps * 530 % 870} 480)"
       d="M0 0 l-34 95 l24 -4 l-30 78 l18 -3 l-22 84 l44 -100 l-20 4 l36 -80 l-26 5 l26 -79 Z"

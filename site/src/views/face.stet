@@ -17,6 +17,8 @@ fn point(slots: F64, radius: F64) -> Text {
 
 fn middle(arc: Arc) -> F64 { F64(arc.start) + F64(arc.size) / 2.0 }
 
+fn emblem_scale(arc: Arc) -> F64 { F64(min(arc.size, 10)) / 16.0 }
+
 // The edge is drawn in two halves, since one SVG arc can't make a whole circle.
 fn outline(arc: Arc) -> Text {
   curve = "A{face_radius} {face_radius} 0 0 1"
@@ -35,7 +37,7 @@ pub view Face(rim: Rim) {
         if arc.size >= smallest_labeled_wedge {
           <g
             class="emblem"
-            transform="translate({point(middle(arc), 35.0)}) scale(0.42) translate(-12 -12)"
+            transform="translate({point(middle(arc), 34.0)}) scale({emblem_scale(arc)}) translate(-12 -12)"
           >
             <WeatherIcon weather={arc.weather}/>
           </g>

@@ -14,7 +14,7 @@ pub view ForecastPanel() {
   <section class="forecast" aria-labelledby="forecast-title">
     <h2 id="forecast-title">"The long-run forecast"</h2>
     <p class="basis">
-      "Shares of the time from this {outdoors.weather.name} on"
+      "Shares of the time, starting from {outdoors.weather.name}"
       if @endings > 1 { ", averaged over {@endings} possible endings" }
     </p>
     <ul>

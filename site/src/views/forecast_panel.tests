@@ -35,7 +35,7 @@ test "with two traps, the forecast depends on the weather now" {
   expect shares(tab)
     == ["Sun dies out 0%", "Wind dies out 0%", "Drizzle 50.0%", "Storm 25.0%", "Snow 25.0%"]
   expect tab.texts(css(".basis"))
-    == ["Shares of the time from this sun on, averaged over 2 possible endings"]
+    == ["Shares of the time, starting from sun, averaged over 2 possible endings"]
   expect warnings(tab) == [
     "The wheels can never leave the round of drizzle and storm. The chance of ending there is 75.0%.",
     "The wheels can never leave snow. The chance of ending there is 25.0%.",
@@ -49,7 +49,7 @@ test "with two traps, the forecast depends on the weather now" {
     "Storm 33.3%",
     "Snow can’t be reached 0%",
   ]
-  expect tab.texts(css(".basis")) == ["Shares of the time from this storm on"]
+  expect tab.texts(css(".basis")) == ["Shares of the time, starting from storm"]
   expect warnings(tab) == [
     "The wheels can never leave the round of drizzle and storm. They’re caught there now.",
     "The wheels can never leave snow. They can’t get there from storm.",

@@ -1,7 +1,7 @@
 .memory { grid-column: 1 / -1; display: flex; flex-wrap: wrap; justify-content: space-between; gap: 0.4rem; font-size: 0.8rem; }
 
 dl, .lately { display: flex; align-items: center; margin: 0; padding: 0.4rem 0.8rem; border-radius: 0.8rem; background: var(--glass); }
-dl { flex: 0 1 35rem; gap: 1rem; }
+dl { flex: 0 1 37rem; gap: min(1.75rem, 3vw); }
 
 .gauge {
   display: flex;
@@ -20,7 +20,11 @@ dd { font-weight: 700; font-variant-numeric: tabular-nums; }
 .lately span { display: grid; color: var(--paint); font-size: 0.95rem; }
 .lately span:last-child { padding: 0.25rem; border-radius: 50%; background: var(--paint); color: var(--paint-ink); }
 
+@media (max-width: 60rem) {
+  dl, .lately { flex: 1 1 100%; min-height: 2.6rem; background: var(--panel); }
+}
+
 @media (max-width: 44rem) {
   .gauge { flex-direction: column; line-height: 1.25; }
-  .lately span:nth-last-child(n + 10) { display: none; }
+  .lately span:nth-last-child(n + 11) { display: none; }
 }

@@ -15,6 +15,7 @@ svg { width: clamp(7rem, 15vw, 16rem); filter: drop-shadow(0 6px 10px rgb(0 0 0 
 }
 
 p { min-width: 9.2rem; margin: 0; font-size: 0.85rem; font-variant-numeric: tabular-nums; }
+button { border: 0; background: #3d4a60; }
 
 @keyframes arrive { from { opacity: 0; scale: 0.85; } }
 @keyframes turn { from { rotate: 0deg; } }

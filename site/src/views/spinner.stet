@@ -31,7 +31,7 @@ fn degrees_to(slot: Slot?) -> F64 {
 
 pub view Spinner() {
   <div class="spinner-stand">
-    <svg viewBox="-60 -64 120 124" aria-hidden="true">
+    <svg viewBox="-60 -66 120 126" aria-hidden="true">
       if @fresh_landing is some(landing) {
         <Disc weather={landing.from} wheel={landing.wheel} stop={landing.slot}/>
       } else {

@@ -71,6 +71,7 @@ view WedgeSlider(from: Weather, to: Weather) {
       min="0"
       max="100"
       aria-label="{to.label} after {from.name}"
+      style.--filled="{@size}%"
       value={@size}
       on.input={workshop.resize(from, to, value)}
     />
