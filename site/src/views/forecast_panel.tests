@@ -25,7 +25,9 @@ test "filling a wheel with its own weather brings a warning, and a way out clear
     "Snow 100%",
   ]
   expect warnings(tab) == ["The wheels can never leave snow. Sooner or later they’ll end there."]
+  expect tab.texts(css("#after-snow .no-way-out")) == ["No way out"]
   tab.type("Snow after snow", "99")
+  expect tab.count(css(".no-way-out")) == 0
   expect warnings(tab) == ["Nothing gets stuck. Every weather comes round again."]
 }
 
