@@ -31,6 +31,12 @@ fn press(event: KeyEvent) {
   }
 }
 
+// A wheel that's put away in the middle of a stroke would never hear the finger lift.
+fn toggle_reading() {
+  workshop.cancel_stroke()
+  @is_reading = not @is_reading
+}
+
 view Page() {
   <main class="dark" on.keydown={press(event)}>
     <div class="window" class.whole={@is_reading}>
@@ -51,7 +57,7 @@ view Masthead() {
     <h1>"The Forecaster’s Wheels"</h1>
     <p>"Paint the odds of what follows what, and listen to the weather they make."</p>
     <ListenControls/>
-    <button class="small" on.click={@is_reading = not @is_reading}>
+    <button class="small" on.click={toggle_reading()}>
       if @is_reading {
         <Icon name={icons.paintbrush}/>"Back to the wheels"
       } else {

@@ -102,3 +102,11 @@ pub fn finish_stroke(pointer: Int) {
 }
 
 pub fn cancel_stroke() { @drag = none }
+
+// A button that's let go in another window is never reported.
+task cancel_on_leaving {
+  loop {
+    await Window.wait_for(["blur"])
+    cancel_stroke()
+  }
+}

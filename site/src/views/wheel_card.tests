@@ -73,6 +73,17 @@ test "Escape takes a stroke back" {
   expect odds_after(tab, :sun) == "40 18 30 5 7"
 }
 
+test "putting the wheels away takes a stroke back" {
+  tab = open_tab("/")
+  tab.point_at(wheel(:sun), 0.0, -50.0)
+  tab.pointer_down()
+  tab.point_at(wheel(:sun), 50.0, 0.0)
+  tab.press_in("Just the view", "enter")
+  tab.pointer_up()
+  tab.click("Back to the wheels")
+  expect odds_after(tab, :sun) == "40 18 30 5 7"
+}
+
 test "a second finger is ignored, and an interrupted touch changes nothing" {
   tab = open_tab("/")
   tab.finger_down(wheel(:sun), 0.0, -50.0)
