@@ -43,3 +43,14 @@ test "birds come back after a quiet spell, even while the tab is hidden" {
   expect [1, 2, 3].map(n => tab.name_of(css(".lately span:nth-child({n})")))
     == ["Sun", "Storm", "Snow"]
 }
+
+test "each gauge is filled to its own level" {
+  tab = open_with(standstill)
+  tab.click("Skip to drizzle")
+  wait(2100ms)
+
+  // That's 20 drops of 120, a wetness of 70 in 1000, no snow, and two birds of five.
+  for i, percent in [16, 7, 0, 40] {
+    expect tab.attribute(css(".gauge:nth-child({i + 1})"), "style") == "--filled: {percent}%;"
+  }
+}

@@ -50,3 +50,13 @@ test "skipping to a weather calls off a spin" {
   wait(5100ms)
   expect words(tab) == "Snow · spins in 0:12"
 }
+
+test "the spinner shows the wheel that was spun, and then the new weather's" {
+  tab = open_tab("/")
+  tab.type("Climate", "Clockwork")
+  tab.click("Spin now")
+  wait(4s)
+  expect tab.count(css(".disc [data-weather=wind] > .wedge")) == 1
+  wait(2s)
+  expect tab.count(css(".disc [data-weather=drizzle] > .wedge")) == 1
+}
