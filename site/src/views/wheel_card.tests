@@ -24,7 +24,8 @@ test "each wedge is drawn at its size, and a wedge of zero isn't drawn" {
   tab = open_tab("/")
   tab.type("Snow after sun", "100")
   tab.type("Wind after sun", "50")
-  expect tab.count(css("#after-sun .wedge")) == 2
+  expect tab.count(css("#after-sun .wedge")) == 2 and tab.count(css("#after-sun .peg")) == 2
+  expect tab.count(css("#after-sun [transform='rotate(180)'] > .peg")) == 1
   expect tab.attribute(css("#after-sun [data-weather=wind] > .wedge"), "d")
     == "M0 0 L0 -50 A50 50 0 0 1 50 0 A50 50 0 0 1 0 50 Z"
   expect tab.attribute(css("#after-sun [data-weather=snow] > .wedge"), "d")
