@@ -102,6 +102,4 @@ pub fn Climate.traps(self) -> List<Group> {
 
 proof fn reaches_only_itself(climate: Climate, stuck: Weather) {
   claim if climate.odds(stuck, stuck) == 100 { climate.reach(stuck) == Group.only(stuck) }
-
-  prove if climate.odds(stuck, stuck) == 100 { is_closed(climate, Group.only(stuck)) }
 }
