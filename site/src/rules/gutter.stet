@@ -17,9 +17,10 @@ pub type Gutter {
   // Every drop that it has collected is still there, or has dripped, or went over the side.
   claim @collected == @water + @dripped + @overflowed
   claim @dripped <= @collected
+  claim 0 <= @bead < full_bead
 
 pub fn Gutter.new(capacity: Capacity) -> Gutter {
-  claim result.collected == 0
+  claim result.collected == 0 and result.capacity == capacity
 
   Gutter { capacity }
 }
@@ -29,6 +30,10 @@ pub fn Gutter.tick(edit self, drops: Size) {
   claim @collected == old @collected + drops
   claim old @dripped <= @dripped <= old @dripped + 1
   claim if old @water == 0 and drops == 0 { @dripped == old @dripped }
+
+  // Just what doesn't fit goes over the side.
+  claim @overflowed == old @overflowed + max(old @water + drops - @capacity, 0)
+  claim @capacity == old @capacity
 
   kept = min(drops, @capacity - @water)
   @collected += drops
@@ -42,4 +47,21 @@ pub fn Gutter.tick(edit self, drops: Size) {
     @water -= 1
     @dripped += 1
   }
+}
+
+// Once no more water comes, all that a gutter holds drips out, in at most twenty ticks a drop.
+pub fn drips_dry(start: Gutter) -> Bool {
+  claim result
+
+  var gutter = start
+  owed = gutter.dripped + gutter.water
+  ticks = 20 * gutter.water
+  for tick in 0..ticks {
+    invariant gutter.dripped + gutter.water == owed
+    invariant gutter.water == 0 or full_bead * gutter.water - gutter.bead <= 5 * (ticks - tick)
+
+    gutter.tick(0)
+  }
+
+  gutter.water == 0 and gutter.dripped == owed
 }

@@ -50,7 +50,26 @@ pub type Yard {
   noisy_ticks: Int = 0,
 }
 
-pub fn Yard.new() -> Yard { Yard {} }
+pub fn Yard.new() -> Yard {
+  claim result.roof_gutter.collected == 0
+    and result.porch_gutter.collected == 0
+    and result.snow == 0
+
+  Yard {}
+}
+
+// The whole drops that some snow holds for each gutter.
+spec fn drops_in(snow: Level) -> Int { snow / 5 }
+
+spec fn runoff(weather: Weather, snow_before: Level, snow_after: Level) -> Int {
+  thaw = drops_in(snow_before) - drops_in(snow_after)
+  match weather {
+    :sun => thaw
+    :drizzle => thaw + 1
+    :storm => thaw + 3
+    :wind | :snow => 0
+  }
+}
 
 pub fn Yard.tick(edit self, weather: Weather) {
   // The gutters get water only from rain, or from snow that melts in the sun.
@@ -59,6 +78,10 @@ pub fn Yard.tick(edit self, weather: Weather) {
     or (@roof_gutter.collected == old @roof_gutter.collected
       and @porch_gutter.collected == old @porch_gutter.collected)
   claim if @snow > old @snow { weather == :snow }
+
+  // Each gets just the rain that fell and the water that the snow lost, unless the wind took that.
+  claim @roof_gutter.collected == old @roof_gutter.collected + runoff(weather, old @snow, @snow)
+  claim @porch_gutter.collected == old @porch_gutter.collected + runoff(weather, old @snow, @snow)
 
   // A bird returns only after twelve seconds on end of sun or snow, and none stays out in a storm.
   claim @quiet_ticks == if weather is :sun | :snow { old @quiet_ticks + 1 } else { 0 }
@@ -97,3 +120,22 @@ pub fn Yard.gutter_water(self) -> Int { @roof_gutter.water + @porch_gutter.water
 
 // A level as a number from 0 to 1.
 pub fn fraction(level: Level) -> F64 { F64(level) / F64(full_level) }
+
+// However sun and wind take turns, a thaw gives no more water than the snow held.
+pub fn thaws_within_the_snow(start: Yard, ticks: [Weather]) -> Bool {
+  proved require every weather in ticks { weather is :sun | :wind }
+  claim result
+
+  var yard = start
+  for weather in ticks {
+    invariant yard.roof_gutter.collected - start.roof_gutter.collected
+      == yard.porch_gutter.collected - start.porch_gutter.collected
+    invariant yard.roof_gutter.collected - start.roof_gutter.collected
+      <= drops_in(start.snow) - drops_in(yard.snow)
+
+    yard.tick(weather)
+  }
+
+  5 * (yard.roof_gutter.collected - start.roof_gutter.collected) <= start.snow
+    and 5 * (yard.porch_gutter.collected - start.porch_gutter.collected) <= start.snow
+}

@@ -66,3 +66,12 @@ test "wind sends the birds off one by one, and their wait starts again" {
   yard.spend(:sun, 11)
   expect yard.birds == 2
 }
+
+test "rain on snow gives both gutters the rain and the thaw" {
+  (weather, rain) = each((Weather.drizzle, 100), (Weather.storm, 300))
+  var yard = Yard()
+  yard.spend(:snow, 10)
+  yard.spend(weather, 20)
+  expect yard.snow == 0
+  expect yard.roof_gutter.collected == rain + 70 and yard.porch_gutter.collected == rain + 70
+}
