@@ -37,6 +37,12 @@ pub type World {
   pub readonly thunderclaps: Int = 0,
   pub readonly yard: Yard = Yard(),
 }
+  claim @age >= 0
+  claim if @spin is some(spin) { 1 <= spin.ticks_left <= spin_ticks }
+  // The landing that's on show is the one that gave this weather.
+  claim if @landing is some(landing) { @weather == landing.wheel.weather_at(landing.slot) }
+  // Only time changes the yard. A spin or a skip leaves it as it was.
+  claim every method except [tick] { identical(@yard, old @yard) }
 
 pub fn World.new() -> World { World {} }
 
@@ -46,6 +52,28 @@ pub fn World.tick(edit self, climate: Climate, pace: Pace, luck: Slot) {
   // for.
   claim (@weather == old @weather and @age == old @age + 1)
     or climate.odds(old @weather, @weather) > 0
+
+  // A spin starts on time, at the slot that luck gives, and keeps that slot as it turns.
+  spec is_due = old @age + 1 + spin_ticks >= pace.spell_seconds * ticks_per_second
+  claim @spin == match old @spin {
+    none if is_due => some(Spin { slot: luck, ticks_left: spin_ticks })
+    some(spin) if spin.ticks_left > 1 => Spin { ..spin, ticks_left: spin.ticks_left - 1 }
+    else => none
+  }
+
+  // When it stops, it brings the weather at that slot of the current wheel. Nothing else ends a
+  // spell.
+  spec wheel = climate.wheel(old @weather)
+  claim if old @spin is some(spin) and spin.ticks_left == 1 {
+    @weather == wheel.weather_at(spin.slot)
+      and @age == 0
+      and @landing == Landing { from: old @weather, wheel, slot: spin.slot }
+  } else {
+    @weather == old @weather and @age == old @age + 1
+  }
+
+  // The yard gets one tick of the weather that it was under, even as a spin starts or stops.
+  claim identical(@yard, ticked(old @yard, old @weather))
 
   @yard.tick(@weather)
   @age += 1
@@ -58,11 +86,21 @@ pub fn World.tick(edit self, climate: Climate, pace: Pace, luck: Slot) {
   }
 }
 
+// A claim can't call a method that edits, so `tick`'s claim calls this.
+fn ticked(before: Yard, weather: Weather) -> Yard {
+  var yard = before
+  yard.tick(weather)
+  yard
+}
+
 pub fn World.seconds_until_spin(self, pace: Pace) -> Int {
   max(pace.spell_seconds - spin_seconds - @age / ticks_per_second, 0)
 }
 
 pub fn World.start_spin(edit self, slot: Slot) {
+  claim @weather == old @weather and @age == old @age
+  claim @spin == (old @spin else Spin { slot, ticks_left: spin_ticks })
+
   if @spin is none { @spin = Spin { slot, ticks_left: spin_ticks } }
 }
 
@@ -73,10 +111,44 @@ fn World.land(edit self, wheel: Wheel, slot: Slot) {
 }
 
 pub fn World.begin_spell(edit self, weather: Weather) {
+  claim @weather == weather and @age == 0 and @spin is none
+
   @past.push(@weather)
   if @past.size > remembered_spells { _ = @past.remove(0) }
   @weather = weather
   @age = 0
   @spin = none
   @landing = none
+}
+
+// A spell that's left alone lasts just as long as the pace says, whatever the weather, the luck and
+// the wheels are at each tick.
+pub fn spell_keeps_the_pace(start: World, pace: Pace, ticks: [(Climate, Slot)]) -> Bool {
+  proved require start.age == 0 and start.spin is none
+  proved require ticks.size <= pace.spell_seconds * ticks_per_second
+  claim result
+
+  length = pace.spell_seconds * ticks_per_second
+  var world = copy start
+  for at, (climate, luck) in ticks {
+    invariant if at < length {
+      world.weather == start.weather and world.age == at
+    } else {
+      world.age == 0
+    }
+
+    invariant if length - spin_ticks <= at < length {
+      world.spin?.ticks_left == length - at
+    } else {
+      world.spin is none
+    }
+
+    world.tick(climate, pace, luck)
+  }
+
+  if ticks.size < length {
+    world.weather == start.weather and world.age == ticks.size
+  } else {
+    world.age == 0 and world.spin is none
+  }
 }

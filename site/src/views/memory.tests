@@ -54,3 +54,17 @@ test "each gauge is filled to its own level" {
     expect tab.attribute(css(".gauge:nth-child({i + 1})"), "style") == "--filled: {percent}%;"
   }
 }
+
+test "a spin or a skip leaves the yard as it was" {
+  tab = open_with(standstill)
+  tab.click("Skip to snow")
+  wait(5100ms)
+  tab.click("Skip to drizzle")
+  wait(2s)
+  for button in ["Spin now", "Skip to wind", "Skip to storm"] {
+    expect gauges(tab) == ["36 drops", "damp", "a dusting", "3 leaving"]
+    tab.click(button)
+  }
+
+  expect gauges(tab) == ["36 drops", "damp", "a dusting", "3 leaving"]
+}
