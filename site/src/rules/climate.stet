@@ -38,6 +38,12 @@ pub spec fn is_closed(climate: Climate, group: Group) -> Bool {
   }
 }
 
+pub spec fn is_within(inner: Group, outer: Group) -> Bool {
+  every weather: Weather {
+    if inner.has(weather) { outer.has(weather) }
+  }
+}
+
 // All the weather that any number of spins can lead to from `start`, including `start` itself.
 pub fn Climate.reach(self, start: Weather) -> Group {
   // It's the smallest group that has the start in it and can't be left.
@@ -50,8 +56,13 @@ pub fn Climate.reach(self, start: Weather) -> Group {
     }
   }
 
+  claim terminates
+  claim never panics
+
   var group = Group.only(start)
   loop {
+    decreases group.flags.count(flag => not flag)
+
     next = @way_out(group) else return group
     group.flags[Int(next)] = true
   }
@@ -83,17 +94,72 @@ pub fn Climate.traps(self) -> List<Group> {
     if @odds(stuck, stuck) == 100 { result.has(Group.only(stuck)) }
   }
 
+  // None is missed: if some weathers can't be left, and they aren't all five, a trap among them is
+  // reported.
+  claim every group: Group {
+    if is_closed(self, group) and group.flags.has(true) and group.flags.has(false) {
+      any trap in result { is_within(trap, group) }
+    }
+  }
+
+  // So there's nothing to report just when every weather leads to every other.
+  claim result.is_empty() == every from: Weather {
+    every to: Weather { @reach(from).has(to) }
+  }
+
+  // A trap has no weather that only leads into it, and none is reported twice.
+  claim every trap in result {
+    every member: Weather {
+      if trap.has(member) { @reach(member) == trap }
+    }
+  }
+
+  claim every later in 0..result.size { not result[..later].has(result[later]) }
+
   var traps = List<Group>()
   for at, weather in Weather.all {
     invariant every stuck: Weather {
       if Int(stuck) < at and @odds(stuck, stuck) == 100 { traps.has(Group.only(stuck)) }
     }
 
+    invariant every lasting: Weather {
+      if Int(lasting) < at and @always_returns(lasting) and @reach(lasting).flags.has(false) {
+        traps.has(@reach(lasting))
+      }
+    }
+
+    invariant every trap in traps {
+      every member: Weather {
+        if trap.has(member) { @reach(member) == trap }
+      }
+    }
+
     proof reaches_only_itself(self, weather)
+    prove every member: Weather {
+      if @always_returns(weather) and @reach(weather).has(member) {
+        @reach(member) == @reach(weather)
+      }
+    } by {
+      reaches_no_more(self, weather, member)
+      reaches_no_more(self, member, weather)
+    }
 
     group = @reach(weather)
     if @always_returns(weather) and group.flags.has(false) and not traps.has(group) {
       traps.push(group)
+    }
+  }
+
+  prove every group: Group {
+    if is_closed(self, group) and group.flags.has(true) and group.flags.has(false) {
+      any trap in traps { is_within(trap, group) }
+    }
+  } by {
+    if Weather.all.first_where(weather => group.has(weather)) is some(member) {
+      spec lasting = lasting_weather_after(self, member)
+      prove group.has(lasting)
+      prove is_within(@reach(lasting), group)
+      prove traps.has(@reach(lasting))
     }
   }
 
@@ -102,4 +168,21 @@ pub fn Climate.traps(self) -> List<Group> {
 
 proof fn reaches_only_itself(climate: Climate, stuck: Weather) {
   claim if climate.odds(stuck, stuck) == 100 { climate.reach(stuck) == Group.only(stuck) }
+}
+
+proof fn reaches_no_more(climate: Climate, first: Weather, later: Weather) {
+  claim if climate.reach(first).has(later) { is_within(climate.reach(later), climate.reach(first)) }
+}
+
+// Every weather leads to one that always returns, since each step of no return leaves less in
+// reach.
+spec fn lasting_weather_after(climate: Climate, start: Weather) -> Weather {
+  claim climate.reach(start).has(result) and climate.always_returns(result)
+  decreases climate.reach(start).flags.count(flag => flag)
+
+  next = Weather.all.first_where(
+    other => climate.reach(start).has(other) and not climate.reach(other).has(start)
+  ) else return start
+  proof reaches_no_more(climate, start, next)
+  lasting_weather_after(climate, next)
 }

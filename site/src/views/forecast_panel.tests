@@ -57,3 +57,12 @@ test "with two traps, the forecast depends on the weather now" {
     "The wheels can never leave snow. They can’t get there from storm.",
   ]
 }
+
+test "a weather that no wheel leads to isn't said to come round again" {
+  tab = open_with(["25.25.25.25.0"; 5].join("-"))
+  tab.click("Skip to snow")
+  expect shares(tab)[4] == "Snow dies out 0%"
+  expect warnings(tab) == [
+    "The wheels can never leave the round of sun, wind, drizzle and storm. Sooner or later they’ll end there.",
+  ]
+}
