@@ -8,7 +8,12 @@
 //
 // There are only 3,125 ways to draw the arrows. Trying them all needs no division, and no special
 // case for traps, for cycles or for weather that can't be reached.
+//
+// The theorem isn't proved here. Instead each answer is checked, with the help of the forests that
+// have one root more (Chebotarev and Agaev, 2002), and long_run.stet proves that only the true
+// shares pass that check.
 import ./climate { Climate, Group }
+import ./long_run { Ledger, are_long_run_shares, balanced_parts_are_the_shares }
 import ./weather { Weather }
 
 const ways_to_draw_arrows = 5.pow(5)
@@ -32,35 +37,66 @@ pub fn Forecast.new(climate: Climate, start: Weather) -> Forecast {
   }
 
   claim result.is_steady(climate)
+  claim are_long_run_shares(climate, start, result.parts)
 
-  // With five roots there are no arrows, and the weather stays as it starts.
-  var fewest_roots = 5, parts: [Size; 5] = [0; 5]
-  parts[Int(start)] = 1
-
-  for number in 0..ways_to_draw_arrows {
-    arrows = Arrows.numbered(number)
-    roots = arrows.root_count()
-    if roots > fewest_roots { continue }
-    weight = arrows.weight(climate)
-    if weight == 0 or not arrows.is_forest() { continue }
-    if roots < fewest_roots {
-      fewest_roots = roots
-      parts = [0; 5]
-    }
-
-    parts[Int(arrows.end_from(start))] += weight
-  }
-
+  (parts, spins) = weigh_forests(climate, start)
   forecast = Forecast { parts }
   if not forecast.is_steady(climate) { panic("the forecast doesn't fit the wheels") }
+  if not forecast.follows_from(climate, start, spins) {
+    panic("the forecast doesn't fit its start")
+  }
+
+  proof balanced_parts_are_the_shares(Ledger { climate, start, parts, spins })
   forecast
 }
 
-// Whether one more spin would leave every share as it is, which is what makes them long-run shares.
+// The weight that leads from the start to each weather, in the forests with the fewest roots, and
+// in those with one more.
+fn weigh_forests(climate: Climate, start: Weather) -> ([Size; 5], [Size; 5]) {
+  claim result.0.sum() > 0
+  claim every weather: Weather {
+    climate.reach(start).has(weather) or result.0[Int(weather)] == 0
+  }
+
+  // The forests' weights, by their number of roots and by where they lead. With five roots there
+  // are no arrows, and the weather stays as it starts.
+  var fewest_roots = 5, weights: [[Size; 5]; 7] = [[0; 5]; 7]
+  weights[5][Int(start)] = 1
+
+  for number in 0..ways_to_draw_arrows {
+    invariant 1 <= fewest_roots <= 5 and weights[fewest_roots].sum() > 0
+    invariant every row in weights {
+      every weather: Weather { climate.reach(start).has(weather) or row[Int(weather)] == 0 }
+    }
+
+    arrows = Arrows.numbered(number)
+    roots = arrows.root_count()
+    if roots is 0 | 5 or roots > fewest_roots + 1 { continue }
+    weight = arrows.weight(climate)
+    if weight == 0 or not arrows.is_forest() { continue }
+    prove climate.reach(start).has(arrows.end_from(start))
+    fewest_roots = min(fewest_roots, roots)
+    weights[roots][Int(arrows.end_from(start))] += weight
+  }
+
+  (weights[fewest_roots], weights[fewest_roots + 1])
+}
+
+// Whether one more spin would leave every share as it is.
 fn Forecast.is_steady(self, climate: Climate) -> Bool {
   Weather.all.all(
     to => Weather.all.sum(from => @part(from) * climate.odds(from, to)) == 100 * @part(to)
   )
+}
+
+// Any split between two traps is steady. The true one is what's left if the whole begins at the
+// start, and each wheel moves some of it on: a hundred for each of that wheel's `spins`.
+fn Forecast.follows_from(self, climate: Climate, start: Weather, spins: [Size; 5]) -> Bool {
+  Weather.all.all(to => {
+    at_first = if to == start { @whole() } else { 0 }
+    arrived = Weather.all.sum(from => spins[Int(from)] * climate.odds(from, to))
+    @part(to) == at_first + arrived - 100 * spins[Int(to)]
+  })
 }
 
 // A root is written as an arrow from a weather to itself.

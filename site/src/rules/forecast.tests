@@ -80,3 +80,18 @@ test "just the weather that can be reached and always returns has a share" (
     expect (forecast.part(weather) > 0) == is_lasting
   }
 }
+
+test "a steady split between two traps fails the check, unless it's the true one" {
+  fork = climate_of([
+    [0, 0, 0, 75, 25],
+    [0, 100, 0, 0, 0],
+    [0, 0, 100, 0, 0],
+    [0, 0, 0, 100, 0],
+    [0, 0, 0, 0, 100],
+  ])
+  for storm in 0..=100 {
+    split = Forecast { parts: [0, 0, 0, storm, 100 - storm] }
+    expect split.is_steady(fork)
+    expect split.follows_from(fork, :sun, [1, 0, 0, 0, 0]) == (storm == 75)
+  }
+}
