@@ -3,6 +3,8 @@ import widgets/dialog
 import widgets/shortcuts
 import widgets/toasts
 import widgets/tooltips
+import ./audio/synth { Synth }
+import ./audio/tones
 import ./rules/weather { Weather }
 import ./scene/scene { Scene }
 import ./state/workshop
@@ -12,6 +14,10 @@ import ./views/memory { Memory }
 import ./views/spinner { Spinner }
 import ./views/toolbar { Toolbar }
 import ./views/wheel_card { WheelCard }
+
+// A drip's sound begins only when the synthesizer is told of a drip.
+claim never uses tones.barrel_drip except [Synth.follow]
+claim never uses tones.bucket_drip except [Synth.follow]
 
 type Shortcut = undo | redo
 

@@ -17,6 +17,11 @@ pub data Cue {
 }
 
 pub fn cue_for(world: World, volume: Percent) -> Cue {
+  claim result.weather == world.weather and result.volume == volume
+  claim result.roof_drips == world.yard.roof_gutter.dripped
+  claim result.porch_drips == world.yard.porch_gutter.dripped
+  claim result.birds == world.yard.birds
+
   yard = world.yard
   Cue {
     weather: world.weather,

@@ -57,16 +57,25 @@ pub type Synth {
 pub fn Synth.new(cue: Cue, seed: u32) -> Synth {
   claim result.tones.is_empty()
 
+  // It counts drips from this cue on, so those that fell before it was made are never heard.
+  claim identical(result.cue, cue)
+
   ears = [Ear(1, 2, [1559, 2311, 3203, 4457]), Ear(3, 4, [1733, 2549, 3469, 4159])]
   Synth { cue, noise: Noise { state: seed }, ears }
 }
 
-// This is the only place where a drip's sound begins.
+// This is the only place where a drip's sound begins, as app.stet claims of the whole page.
 pub fn Synth.follow(edit self, cue: Cue) {
   spec from_roof = max(cue.roof_drips - old @cue.roof_drips, 0)
   spec from_porch = max(cue.porch_drips - old @cue.porch_drips, 0)
   claim @tones.size - old @tones.size <= from_roof + from_porch
   claim @cue.roof_drips == cue.roof_drips and @cue.porch_drips == cue.porch_drips
+
+  // A gutter that has dripped since the last cue is heard, in its own voice.
+  claim min(from_roof, 1) <= barrel_drip.calls.size <= from_roof
+  claim min(from_porch, 1) <= bucket_drip.calls.size <= from_porch
+  claim @tones.size == old @tones.size + barrel_drip.calls.size + bucket_drip.calls.size
+  claim identical(@cue, cue)
 
   if cue.roof_drips > @cue.roof_drips { @let_fall(barrel_drip(edit @noise)) }
   if cue.porch_drips > @cue.porch_drips { @let_fall(bucket_drip(edit @noise)) }

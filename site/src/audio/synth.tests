@@ -58,3 +58,20 @@ test "each drip of the world's gutters is heard once, from when listening begins
   expect synth.thunder.energy > 0.0
   expect (synth.cue.wetness, synth.cue.snow, synth.cue.birds) == (1.0, 0.35, 0)
 }
+
+test "a drip rings out when it lands, and never again" {
+  (roof_drips, porch_drips) = each((1, 0), (0, 1))
+  cue = Cue { weather: :sun, volume: 70 }
+  var synth = Synth(cue, 7)
+  synth.follow(Cue { ..cue, roof_drips, porch_drips })
+
+  // Its twin has the same luck, so they differ only by the drip.
+  var twin = Synth { ..synth, tones: [] }
+  heard = record(3, (edit block) => synth.fill(edit block))
+  background = record(3, (edit block) => twin.fill(edit block))
+  drip = List.filled_by(heard.size, i => heard[i] - background[i])
+
+  // There are 9,600 samples in a tenth of a second.
+  expect loudness(drip[..4 * 9600]) == 0.0 and loudness(drip[4 * 9600..8 * 9600]) > 0.005
+  expect loudness(drip[15 * 9600..]) < 0.0001
+}
