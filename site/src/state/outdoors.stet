@@ -13,11 +13,22 @@ pub live weather = @world.weather
 task pass_time {
   loop {
     await sleep(1s / ticks_per_second)
-    @world.tick(workshop.climate, preferences.pace, Random.below(100))
+    tick()
   }
 }
 
-pub fn spin_now() { @world.start_spin(Random.below(100)) }
+// A wedge's size is its chance only if each spin's slot is drawn afresh from all hundred.
+fn tick() {
+  claim before World.tick(_, _, _, luck) { last Random.below(100) returned drawn and luck == drawn }
+
+  @world.tick(workshop.climate, preferences.pace, Random.below(100))
+}
+
+pub fn spin_now() {
+  claim before World.start_spin(_, slot) { last Random.below(100) returned drawn and slot == drawn }
+
+  @world.start_spin(Random.below(100))
+}
 
 pub fn summon(chosen: Weather) {
   if chosen != @world.weather { @world.begin_spell(chosen) }
