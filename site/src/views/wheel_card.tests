@@ -96,3 +96,20 @@ test "a second finger is ignored, and an interrupted touch changes nothing" {
   tab.cancel_touch()
   expect odds_after(tab, :sun) == "40 18 30 5 7"
 }
+
+// Hiding a tab takes the focus from its window.
+test "leaving the window takes a stroke back, each time" {
+  tab = open_tab("/")
+  for _ in 0..2 {
+    tab.point_at(wheel(:sun), 0.0, -50.0)
+    tab.pointer_down()
+    tab.point_at(wheel(:sun), 50.0, 0.0)
+    expect odds_after(tab, :sun) == "15 18 30 5 32"
+    tab.hide()
+    tab.show()
+    expect odds_after(tab, :sun) == "40 18 30 5 7"
+    tab.point_at(wheel(:sun), 0.0, 50.0)
+    tab.pointer_up()
+    expect odds_after(tab, :sun) == "40 18 30 5 7" and tab.is_disabled("Undo")
+  }
+}
