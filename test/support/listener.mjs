@@ -1,0 +1,96 @@
+// Works the page's controls, and measures what it sends to the speakers.
+import { setTimeout as sleep } from "node:timers/promises";
+import { openTab } from "./chromium.mjs";
+
+// Runs in the page. It puts a meter in front of the speakers, and a probe on each synthesizer.
+function wiretap() {
+  const { AudioContext, AudioWorkletNode } = window;
+  window.readings = [];
+  window.probes = [];
+
+  window.AudioContext = class extends AudioContext {
+    destination = new GainNode(this);
+
+    constructor(options) {
+      super(options);
+      this.destination.connect(super.destination);
+      this.audioWorklet.addModule("/meter.js").then(() => {
+        const meter = new AudioWorkletNode(this, "meter");
+        meter.port.onmessage = ({ data }) => readings.push(data);
+        this.destination.connect(meter).connect(super.destination);
+      });
+    }
+  };
+
+  window.AudioWorkletNode = class extends AudioWorkletNode {
+    constructor(context, ...rest) {
+      super(context, ...rest);
+      probes.push(this.connect(new AnalyserNode(context)));
+    }
+  };
+}
+
+// The limit is generous, so that a busy machine only makes a test slower.
+export async function eventually(what, condition) {
+  const deadline = Date.now() + 45_000;
+  while (!(await condition())) {
+    if (Date.now() > deadline) throw new Error(`Gave up waiting until ${what}.`);
+    await sleep(50);
+  }
+}
+
+export async function openPage(test) {
+  const tab = await openTab(test, wiretap);
+  await eventually("the page loads", () => tab.run(() => !!document.querySelector(".listen")));
+
+  return {
+    ...tab,
+
+    // Several clicks come with no wait between them, but for the page to redraw.
+    click: (...labels) =>
+      tab.run(async (labels) => {
+        for (const label of labels) {
+          const buttons = [...document.querySelectorAll("button")];
+          buttons.find((button) => (button.ariaLabel ?? button.textContent) === label).click();
+          await new Promise((resolve) => setTimeout(resolve));
+        }
+      }, labels),
+
+    slide: (label, value) =>
+      tab.run((label, value) => {
+        const slider = document.querySelector(`[aria-label="${label}"]`);
+        slider.value = value;
+        slider.dispatchEvent(new Event("input", { bubbles: true }));
+      }, label, value),
+
+    // The meter's next readings. The seconds are by the audio clock, which stops during Mute.
+    async record(seconds) {
+      const from = await tab.run(() => readings.length);
+      const to = from + 100 * seconds;
+      await eventually("the audio runs", () => tab.run((to) => readings.length >= to, to));
+      return tab.run((from, to) => readings.slice(from, to), from, to);
+    },
+
+    // How loud the quieter ear is.
+    async loudness(seconds = 0.5) {
+      const heard = await this.record(seconds);
+      const power = (ear) => heard.reduce((sum, reading) => sum + reading[ear], 0) / heard.length;
+      return Math.sqrt(Math.min(power("left"), power("right")));
+    },
+
+    // Whether nothing reaches either speaker for a second.
+    async isSilent() {
+      const from = await tab.run(() => readings.length);
+      await sleep(1000);
+      const heard = await tab.run((from) => readings.slice(from), from);
+      return heard.every(({ left, right }) => left + right < 1e-12);
+    },
+
+    synthesizersPlaying: () =>
+      tab.run(() => probes.filter((probe) => {
+        const samples = new Float32Array(probe.fftSize);
+        probe.getFloatTimeDomainData(samples);
+        return samples.some((sample) => sample !== 0);
+      }).length),
+  };
+}

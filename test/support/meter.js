@@ -1,0 +1,22 @@
+// Runs on the audio thread, and reports each channel's power for every hundredth of a second.
+const span = sampleRate / 100;
+
+class Meter extends AudioWorkletProcessor {
+  frames = [];
+
+  process([[left = new Float32Array(128), right = left]]) {
+    left.forEach((sample, at) => this.frames.push([sample, right[at]]));
+    if (this.frames.length >= span) this.report(this.frames.splice(0, span));
+    return true;
+  }
+
+  report(frames) {
+    const power = (mix) => frames.reduce((sum, frame) => sum + mix(...frame) ** 2, 0) / span;
+    this.port.postMessage({
+      left: power((left) => left),
+      right: power((_, right) => right),
+    });
+  }
+}
+
+registerProcessor("meter", Meter);
