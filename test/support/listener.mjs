@@ -14,7 +14,7 @@ function wiretap() {
     constructor(options) {
       super(options);
       this.destination.connect(super.destination);
-      this.audioWorklet.addModule("/meter.js").then(() => {
+      this.audioWorklet?.addModule("/meter.js").then(() => {
         const meter = new AudioWorkletNode(this, "meter");
         meter.port.onmessage = ({ data }) => readings.push(data);
         this.destination.connect(meter).connect(super.destination);
@@ -62,6 +62,40 @@ export async function openPage(test) {
         slider.value = value;
         slider.dispatchEvent(new Event("input", { bubbles: true }));
       }, label, value),
+
+    gutterWater: () => tab.run(() => parseInt(document.querySelector(".gauge dd").textContent)),
+
+    // The roof's drips so far, which the scene numbers from zero.
+    dripsSeen: () =>
+      tab.run(() => {
+        const latest = [...document.querySelectorAll("#roof-gutter .drip")].at(-1);
+        return latest ? Number(latest.dataset.number) + 1 : 0;
+      }),
+
+    // A moment of storm, and then sun. That scares off the birds, and wets the gutters.
+    shower: () =>
+      tab.run(async () => {
+        const gauge = document.querySelector(".gauge");
+        document.querySelector('[aria-label="Skip to storm"]').click();
+        await new Promise((wet) => new MutationObserver(wet).observe(gauge, { attributes: true }));
+        document.querySelector('[aria-label="Skip to sun"]').click();
+      }),
+
+    // Counts the roof's drips so far. Unlike a gust or a chime, a drip is loud and soon over. In
+    // twenty minutes of sound, each drip scored over 0.003 here, and nothing else reached 0.0003.
+    async dripsHeard() {
+      const powers = await tab.run(() => readings.map((reading) => reading.barrel));
+      const mean = (from, to) => powers.slice(from, to).reduce((a, b) => a + b) / (to - from);
+      let drips = 0;
+      for (let at = 6; at + 17 <= powers.length; at++) {
+        const background = Math.max(mean(at - 6, at - 1), mean(at + 12, at + 17));
+        if (mean(at, at + 3) - 2 * background > 0.001) {
+          drips++;
+          at += 15;
+        }
+      }
+      return drips;
+    },
 
     // The meter's next readings. The seconds are by the audio clock, which stops during Mute.
     async record(seconds) {

@@ -15,6 +15,8 @@ class Meter extends AudioWorkletProcessor {
     this.port.postMessage({
       left: power((left) => left),
       right: power((_, right) => right),
+      // This mix cancels the porch's bucket, on the right, and leaves the roof's barrel.
+      barrel: power((left, right) => left - (3 / 7) * right),
     });
   }
 }
