@@ -49,6 +49,11 @@ pub type Yard {
   quiet_ticks: Int = first_bird_wait,
   noisy_ticks: Int = 0,
 }
+  // After twelve quiet seconds a bird is back, and then one more every four, until all five are.
+  claim @quiet_ticks >= 0
+  claim every count in 1..=5 {
+    if @quiet_ticks >= (8 + 4 * count) * ticks_per_second { @birds >= count }
+  }
 
 pub fn Yard.new() -> Yard {
   claim result.roof_gutter.collected == 0
@@ -87,6 +92,9 @@ pub fn Yard.tick(edit self, weather: Weather) {
   claim @quiet_ticks == if weather is :sun | :snow { old @quiet_ticks + 1 } else { 0 }
   claim if @birds > old @birds { @quiet_ticks >= 12 * ticks_per_second }
   claim if weather == :storm { @birds == 0 }
+
+  // While it's quiet, none leaves, and they come one at a time.
+  claim if weather is :sun | :snow { old @birds <= @birds <= old @birds + 1 }
 
   snow: Level = (@snow + snowfall(weather)).clamp(0, full_level)
 
