@@ -9,6 +9,10 @@ pub fn Climate.wheel(self, weather: Weather) -> Wheel { @wheels[Int(weather)] }
 pub fn Climate.odds(self, from: Weather, to: Weather) -> Percent { @wheel(from).wedge(to) }
 
 pub fn Climate.with_wheel(self, weather: Weather, wheel: Wheel) -> Climate {
+  claim every other: Weather {
+    result.wheel(other) == if other == weather { wheel } else { @wheel(other) }
+  }
+
   var wheels = @wheels
   wheels[Int(weather)] = wheel
   Climate { wheels }
