@@ -1,4 +1,6 @@
 // Works the page's controls, and measures what it sends to the speakers.
+import assert from "node:assert/strict";
+import { test } from "node:test";
 import { setTimeout as sleep } from "node:timers/promises";
 import { openTab } from "./chromium.mjs";
 
@@ -39,8 +41,8 @@ export async function eventually(what, condition) {
   }
 }
 
-export async function openPage(test) {
-  const tab = await openTab(test, wiretap);
+export async function openPage(context) {
+  const tab = await openTab(context, wiretap);
   await eventually("the page loads", () => tab.run(() => !!document.querySelector(".listen")));
 
   return {
@@ -127,4 +129,21 @@ export async function openPage(test) {
         return samples.some((sample) => sample !== 0);
       }).length),
   };
+}
+
+// At the usual volume, sun is between these two, and a storm is above both.
+export const audible = 0.002;
+export const stormy = 0.07;
+
+// Each test begins with Listen, on wheels that keep sun or storm until it skips to another weather.
+export function listeningTest(title, steps) {
+  test(title, { timeout: 120_000 }, async (context) => {
+    const page = await openPage(context);
+    await page.slide("Sun after sun", 100);
+    await page.slide("Storm after storm", 100);
+    assert.equal(await page.synthesizersPlaying(), 0);
+    await page.click("Listen");
+    await eventually("sound comes out", async () => (await page.loudness()) > audible);
+    await steps(page);
+  });
 }

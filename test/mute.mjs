@@ -1,0 +1,48 @@
+#!/usr/bin/env node
+// Listens to the built page across Mute and Listen.
+import assert from "node:assert/strict";
+import { audible, eventually, listeningTest, stormy } from "./support/listener.mjs";
+
+listeningTest("Mute stops the sound, and nothing but Listen brings it back", async (page) => {
+  await page.click("Mute");
+  await eventually("it's silent", () => page.isSilent());
+  await page.click("Skip to storm");
+  await page.slide("Volume", 80);
+  assert.ok(await page.isSilent());
+  await page.click("Listen");
+  await eventually("the storm is heard", async () => (await page.loudness()) > stormy);
+});
+
+listeningTest("listening again, however soon, leaves just one synthesizer", async (page) => {
+  await page.click("Mute");
+  await eventually("it's silent", () => page.isSilent());
+  await page.click("Listen");
+  await eventually("sound comes out", async () => (await page.loudness()) > audible);
+  assert.equal(await page.synthesizersPlaying(), 1);
+
+  // The first readings after this may still be from before it, so they're passed over.
+  await page.click("Mute", "Listen", "Mute", "Listen", "Mute", "Listen");
+  await page.record(0.5);
+  await eventually("sound comes out", async () => (await page.loudness()) > audible);
+  assert.equal(await page.synthesizersPlaying(), 1);
+});
+
+listeningTest("each drip is heard once, unless it fell during Mute", async (page) => {
+  const drain = () => eventually("the gutters empty", async () => (await page.gutterWater()) === 0);
+
+  await page.shower();
+  await drain();
+  await page.record(2);
+  const drips = await page.dripsSeen();
+  assert.ok(drips >= 3);
+  assert.equal(await page.dripsHeard(), drips);
+
+  await page.click("Mute");
+  await page.shower();
+  await drain();
+  await page.click("Listen");
+  await eventually("sound comes out", async () => (await page.loudness()) > audible);
+  await page.record(2);
+  assert.ok((await page.dripsSeen()) > drips);
+  assert.equal(await page.dripsHeard(), drips);
+});
