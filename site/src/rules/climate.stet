@@ -122,10 +122,6 @@ pub fn Climate.traps(self) -> List<Group> {
 
   var traps = List<Group>()
   for at, weather in Weather.all {
-    invariant every stuck: Weather {
-      if Int(stuck) < at and @odds(stuck, stuck) == 100 { traps.has(Group.only(stuck)) }
-    }
-
     invariant every lasting: Weather {
       if Int(lasting) < at and @always_returns(lasting) and @reach(lasting).flags.has(false) {
         traps.has(@reach(lasting))
@@ -139,14 +135,6 @@ pub fn Climate.traps(self) -> List<Group> {
     }
 
     proof reaches_only_itself(self, weather)
-    prove every member: Weather {
-      if @always_returns(weather) and @reach(weather).has(member) {
-        @reach(member) == @reach(weather)
-      }
-    } by {
-      reaches_no_more(self, weather, member)
-      reaches_no_more(self, member, weather)
-    }
 
     group = @reach(weather)
     if @always_returns(weather) and group.flags.has(false) and not traps.has(group) {
@@ -161,8 +149,6 @@ pub fn Climate.traps(self) -> List<Group> {
   } by {
     if Weather.all.first_where(weather => group.has(weather)) is some(member) {
       spec lasting = lasting_weather_after(self, member)
-      prove group.has(lasting)
-      prove is_within(@reach(lasting), group)
       prove traps.has(@reach(lasting))
     }
   }

@@ -57,7 +57,6 @@ pub fn drips_dry(start: Gutter) -> Bool {
   owed = gutter.dripped + gutter.water
   ticks = 20 * gutter.water
   for tick in 0..ticks {
-    invariant gutter.dripped + gutter.water == owed
     invariant gutter.water == 0 or full_bead * gutter.water - gutter.bead <= 5 * (ticks - tick)
 
     gutter.tick(0)

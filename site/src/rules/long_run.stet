@@ -98,7 +98,11 @@ pub proof fn shares_are_unique(
     }
   } by {
     count = (our_slack.count * theirs.sum() + their_slack.count * ours.sum()).abs() + 1
+
+    // After that many spells, ours are still near the average.
     is_within_at(climate, start, ours, our_slack, Spells { count }, weather)
+
+    // So are theirs, though any gap between the two would have outgrown both slacks by then.
     is_within_at(climate, start, theirs, their_slack, Spells { count }, weather)
     gap_outgrows_the_slack(
       ours[Int(weather)],

@@ -46,8 +46,7 @@ proof fn excess_is_bounded(ledger: Ledger, count: Int, weather: Weather) {
   claim ledger.excess_of(count, weather).abs() <= ledger.all_leftovers(count)
 
   leftovers_keep_their_total(ledger, count)
-  prove 0 <= ledger.leftover(count, weather) <= ledger.all_leftovers(count) by { cases weather }
-  product_grows(ledger.spins[Int(weather)], 100.power(count), ledger.spins.sum(), 100.power(count))
+  prove 0 <= ledger.leftover(count, weather) <= ledger.all_leftovers(count)
 }
 
 proof fn leftovers_keep_their_total(ledger: Ledger, count: Int) {
@@ -85,8 +84,6 @@ proof fn a_spin_loses_nothing(climate: Climate, from: Weather, amount: Int) {
   require amount >= 0
   claim every to: Weather { amount * climate.odds(from, to) >= 0 }
   claim Weather.all.sum(to => amount * climate.odds(from, to)) == 100 * amount
-
-  multiply_both_sides(Weather.all.sum(to => climate.odds(from, to)), 100, amount)
 }
 
 proof fn leftovers_follow_the_wheels(ledger: Ledger, count: Int, weather: Weather) {
@@ -94,18 +91,11 @@ proof fn leftovers_follow_the_wheels(ledger: Ledger, count: Int, weather: Weathe
   claim ledger.leftover(count, weather) == ledger.leftover_inflow(count - 1, weather)
 
   Ledger { climate, start, parts, spins } = ledger
-  scale = 100.power(count - 1)
-  first = if weather == start { 100.power(count) } else { 0 }
   later = ledger.spell_inflow(count - 1, weather)
   owed = count * parts[Int(weather)] + 100 * spins[Int(weather)] - ledger.at_first(weather)
-  prove ledger.leftover(count, weather) == 100.power(count) * owed - parts.sum() * later by {
-    multiply_both_sides(expected_spells(climate, start, count, weather), first + later, parts.sum())
-  }
+  prove ledger.leftover(count, weather) == 100.power(count) * owed - parts.sum() * later
 
   inflows_add_up(ledger, count - 1, weather)
-  multiply_both_sides(100.power(count), 100 * scale, owed)
-  brought = (count - 1) * inflow(climate, parts, weather) + 100 * inflow(climate, spins, weather)
-  multiply_both_sides(brought, 100 * owed, scale)
 }
 
 proof fn inflows_add_up(ledger: Ledger, count: Int, weather: Weather) {
@@ -152,13 +142,10 @@ proof fn gap_outgrows_the_slack(
   require (count * other_part * scale - other_whole * expected).abs() <= other_slack * scale
   claim part * other_whole == other_part * whole
 
-  gap = (part * other_whole - other_part * whole).abs()
   mul_monotonic((count * part * scale - whole * expected).abs(), slack * scale, other_whole)
   mul_monotonic(
     (count * other_part * scale - other_whole * expected).abs(),
     other_slack * scale,
     whole,
   )
-  mul_monotonic(slack * other_whole + other_slack * whole + 1, count, scale)
-  if gap > 0 { mul_monotonic(1, gap, count * scale) }
 }
