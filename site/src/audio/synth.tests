@@ -28,6 +28,20 @@ test "lying snow makes the same weather duller and softer" {
   expect brightness(snowy) < 0.4 * brightness(bare) and loudness(snowy) < 0.6 * loudness(bare)
 }
 
+test "the deeper the snow, the more it muffles any weather" {
+  weather = each(Weather.sun, Weather.wind, Weather.drizzle, Weather.storm, Weather.snow)
+  heard = [0.0, 0.3, 1.0].map(snow => hear(Cue { weather, volume: 70, snow }, seconds: 1))
+  expect brightness(heard[0]) > brightness(heard[1]) > brightness(heard[2])
+  expect loudness(heard[0]) > loudness(heard[1]) > loudness(heard[2])
+}
+
+test "puddles plink only while it rains on wet ground" {
+  (rain, wetness) = (each(0.0, 1.0), each(0.0, 1.0))
+  var synth = Synth { ..Synth(Cue { weather: :storm, volume: 70, wetness }, 7), rain }
+  for _ in 0..100 { synth.improvise(0.01) }
+  expect synth.tones.any(tone => tone.seconds < 0.05) == (rain > 0.0 and wetness > 0.0)
+}
+
 test "just the birds that are there sing" {
   birds = each(0..6)
   var synth = Synth(Cue { weather: :sun, volume: 70, birds }, 7)

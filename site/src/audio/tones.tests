@@ -17,3 +17,14 @@ test "a song's notes can be heard, and come one at a time" (bird: Bird, state: u
     expect notes[i - 1].age - notes[i].age > notes[i - 1].seconds
   }
 }
+
+test "each bird's song makes a sound that's neither faint nor harsh, and ends" {
+  var noise = Noise { state: 1 }
+  var notes = song(Bird.all[each(0..5)], edit noise)
+  samples = record(4, (edit block) => {
+    for edit note in notes { note.add_to(edit block) }
+  })
+
+  expect samples.any(sample => sample > 0.02) and samples.all(sample => sample.abs() < 0.1)
+  expect notes.all(note => note.is_over())
+}

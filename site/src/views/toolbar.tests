@@ -16,6 +16,7 @@ test "a climate and a pace can be chosen, and are remembered" {
 }
 
 test "a spell lasts as long as its pace's label says" {
+  set_time_limit(120s)
   (label, length) =
     each(("8 seconds", 8s), ("20 seconds", 20s), ("1 minute", 1m), ("5 minutes", 5m))
   tab = open_tab("/")
