@@ -8,10 +8,10 @@ sound is synthesized in the page.
 
 It's written in Stet, whose pages are experimental. It has only been tried in Chromium.
 
-    stet run --watch    # serves the page, and needs Node 22.15 or later
+    stet run --watch     # serves the page, and needs Node 22.15 or later
     stet prove
-    stet test           # some tests need Chromium
-    stet release        # writes site/dist, which has to be served over https to make sound
+    stet test --scripts  # some tests need Chromium, and the scripts listen to the page in it
+    stet release         # writes site/dist, which has to be served over https to make sound
 
 ## Using it
 
@@ -26,36 +26,58 @@ It's written in Stet, whose pages are experimental. It has only been tried in Ch
 
 ## The rules that it keeps
 
+A proof is about calls that return. That the page never panics is only tested. The proofs count time
+in ticks, and that the page makes five of those a second is only tested too.
+
 **Each wheel's wedges total exactly one hundred.** This is proved of every wheel, however it was
 made. Saved or linked wheels that don't add up are refused. Which slots a stroke paints is only
-tested, as is a slider's keeping the other wedges in proportion.
+tested, as are taking a stroke back, and a slider's keeping the other wedges in proportion.
 
-**A wedge of zero is never chosen.** It's proved that a spin brings only weather that the current
-wheel has a wedge for when it stops, and that each wedge covers as many of the hundred slots as its
-size. That the drawn wheel stops on the same wedge is only tested.
+**A wedge of zero is never chosen.**
 
-**Gutters drip only with water they've collected.** It's proved that each drop a gutter collects is
-still in it, has dripped or has overflowed, and that gutters collect only in rain or while snow is
-melting. It's also proved that the synthesizer, told of some drips, starts no more sounds for them
-than there were drips. That it's told the right number, that the right drips are drawn, and that
-gutters do empty are only tested.
+- Proved: each wedge covers as many of the hundred slots as its size. A spin's slot is drawn afresh
+  from all hundred, and it brings the weather that the current wheel has there when it stops. The
+  arcs that a wheel is drawn from have that same weather at each slot.
+- Proved: a spell that's left alone lasts just as long as the pace says, whatever the weather.
+- Only tested: that the page spins the wheels that it shows, at the pace that you chose, and that the
+  picture stops on the right slot. The browser's random numbers are taken to be fair.
+
+**Gutters drip only with water they've collected.**
+
+- Proved: each gutter collects just the rain and the snow that melted, so a thaw gives it no more
+  than the snow held. Each drop is still in it, has dripped or has overflowed, and only what doesn't
+  fit overflows. With no more water coming, a gutter drips dry. A spin or a skip leaves the whole
+  yard as it was.
+- Proved: a cue for the synthesizer has each gutter's true count of drips. The synthesizer starts a
+  gutter's sound just when that count has risen, never more often than it rose, and not for drips
+  before its first cue. The compiler checks that nothing else in the page asks for those two sounds.
+- Only tested: that the yard keeps its gutters dripping, that the page passes each cue on, that a
+  sound once started is played once, and that the right drips are drawn.
 
 **The forecast is calculated from the wheels, allowing for weather that can't be reached.**
 
 - Proved: the page finds exactly the weather that can be reached from the current one, and any other
-  has a share of zero. Whatever it finds to warn about really can't be left, and it always finds a
-  weather that fills its own wheel.
-- Checked on every call: one more spin would leave the shares exactly as they are.
-- Only tested: that this check passes, that the shares match a slow model and a simulated day, that
-  no trap of several weathers is missed, and the figures and words that the page shows.
+  has a share of zero.
+- Proved: it finds every trap, of one weather or of several, once each, and nothing else. So it finds
+  none just when every weather leads to every other.
+- Checked on every call: one more spin would leave the shares as they are, and they follow from the
+  current weather. It's proved that only the true long-run shares pass those checks, which settles
+  the split between traps too. rules/long_run.stet says what a true share is.
+- Only tested: that the checks pass, that the shares match a slow model and a simulated day, and the
+  figures and words that the page shows.
 
 **Birds return after a quiet spell.** It's proved that a storm clears them off, and that after wind
-or rain none returns until there have been twelve seconds on end of sun or snow. That they do then
-return is only tested.
+or rain none returns until there have been twelve seconds on end of sun or snow. It's also proved
+that they then come one at a time, so that at least one is there by then, and all five by 28 seconds.
+That just those birds are drawn and heard is only tested.
 
 **Snow muffles the scene.** This is only tested, like the rest of the sound, by measuring what the
-synthesizer makes. No test covers its way from there to the speakers. That was checked once, from a
-spectrogram of the built page, and nobody has yet judged the mix by ear.
+synthesizer makes.
+
+**The sound follows the page.** This is only tested, by measuring what the built page sends to
+Chromium's audio output. Listen starts the sound, and it follows the volume and the weather, even in
+a hidden tab. Mute stops it, and listening again brings no old drips and no second synthesizer.
+Nobody has yet judged the mix by ear.
 
 ## Choices where the brief is silent
 
@@ -72,7 +94,7 @@ spectrogram of the built page, and nobody has yet judged the mix by ear.
 
 In site/src, rules/ has the wheels, the forecast and the yard, and audio/ has the synthesizer.
 Neither knows about the page. state/ has the page's vars, scene/ draws the cottage, and views/ has
-the controls.
+the controls. The scripts in test/ are JavaScript, since a page test can't hear the audio thread.
 
 It uses Stet's look, icons, toasts, tooltips, dialog, shortcuts and extra/undo. It leaves out
 extra/data_table, since the forecast is a chart of five bars with nothing to sort or filter, and
