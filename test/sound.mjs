@@ -4,7 +4,7 @@ import assert from "node:assert/strict";
 import { test } from "node:test";
 import { audible, eventually, listeningTest, openPage, stormy } from "./support/listener.mjs";
 
-listeningTest("the sound follows the volume and the weather, even in a hidden tab", async (page) => {
+listeningTest("sound follows the volume and the weather, even in a hidden tab", async (page) => {
   await page.click("Skip to storm");
   await eventually("the storm is heard", async () => (await page.loudness()) > stormy);
   await page.slide("Volume", 20);
@@ -23,8 +23,26 @@ listeningTest("the sound follows the volume and the weather, even in a hidden ta
   assert.ok(await page.run(() => document.hidden));
 });
 
+listeningTest("a Mute that comes as the sound is starting doesn't spoil Listen", async (page) => {
+  await page.click("Mute");
+  await eventually("it's silent", () => page.isSilent());
+
+  // The page is kept busy between two clicks, so it can't learn that the first started the audio.
+  await page.run(() => {
+    const button = document.querySelector(".listen button");
+    button.click();
+    const until = performance.now() + 300;
+    while (performance.now() < until);
+    button.click();
+  });
+  await eventually("it's silent", () => page.isSilent());
+
+  await page.click("Listen");
+  await eventually("sound comes out", async () => (await page.loudness()) > audible);
+});
+
 // A browser hides the audio thread from a page that isn't on https.
-test("with no audio thread, the page says why it's silent", { timeout: 120_000 }, async (context) => {
+test("with no audio thread, it says why it's silent", { timeout: 120_000 }, async (context) => {
   const page = await openPage(context);
   const shows = (text) => page.run((text) => document.body.innerText.includes(text), text);
   await page.run(() => delete BaseAudioContext.prototype.audioWorklet);

@@ -14,15 +14,21 @@ pub var is_listening = false
 live cue = cue_for(outdoors.world, preferences.volume)
 
 // A browser allows sound only in answer to a click or a key, so the context is started here.
-pub action toggle() {
-  overlap if running
-
+pub fn toggle() {
   if @audio is none and window.supports("AudioContext") {
     @audio = AudioContext(sample_rate: sample_rate, latency_hint: :playback)
   }
 
   context = @audio else return give_up()
   @is_listening = not @is_listening
+  start_or_stop(context)
+}
+
+// These have to take turns. If Chromium is told to stop while it's still starting, it stops but
+// believes that it's running, and then ignores the next start.
+action start_or_stop(context: AudioContext) {
+  queue if running
+
   if @is_listening { await context.resume() } else { await context.suspend() }
 }
 
