@@ -27,7 +27,8 @@ It's written in Stet, whose pages are experimental. It has only been tried in Ch
 ## The rules that it keeps
 
 A proof is about calls that return. That the page never panics is only tested. The proofs count time
-in ticks, and that the page makes five of those a second is only tested too.
+in ticks, and that the page makes five of those a second is only tested too. The proof about drawing
+a spin's slot rests on Stet's experimental model of a page.
 
 **Each wheel's wedges total exactly one hundred.** This is proved of every wheel, however it was
 made. Saved or linked wheels that don't add up are refused. Which slots a stroke paints is only
@@ -39,8 +40,8 @@ tested, as are taking a stroke back, and a slider's keeping the other wedges in 
   from all hundred, and it brings the weather that the current wheel has there when it stops. The
   arcs that a wheel is drawn from have that same weather at each slot.
 - Proved: a spell that's left alone lasts just as long as the pace says, whatever the weather.
-- Only tested: that the page spins the wheels that it shows, at the pace that you chose, and that the
-  picture stops on the right slot. The browser's random numbers are taken to be fair.
+- Only tested: that the page spins the wheels that it shows, at the pace that you chose, and that
+  the picture stops on the right slot. The browser's random numbers are taken to be fair.
 
 **Gutters drip only with water they've collected.**
 
@@ -58,8 +59,8 @@ tested, as are taking a stroke back, and a slider's keeping the other wedges in 
 
 - Proved: the page finds exactly the weather that can be reached from the current one, and any other
   has a share of zero.
-- Proved: it finds every trap, of one weather or of several, once each, and nothing else. So it finds
-  none just when every weather leads to every other.
+- Proved: it finds every trap, of one weather or of several, once each, and nothing else. So it
+  finds none just when every weather leads to every other.
 - Checked on every call: one more spin would leave the shares as they are, and they follow from the
   current weather. It's proved that only the true long-run shares pass those checks, which settles
   the split between traps too. rules/long_run.stet says what a true share is.
@@ -68,16 +69,16 @@ tested, as are taking a stroke back, and a slider's keeping the other wedges in 
 
 **Birds return after a quiet spell.** It's proved that a storm clears them off, and that after wind
 or rain none returns until there have been twelve seconds on end of sun or snow. It's also proved
-that they then come one at a time, so that at least one is there by then, and all five by 28 seconds.
-That just those birds are drawn and heard is only tested.
+that they then come one at a time, so that at least one is there by then, and all five by 28
+seconds. That just those birds are drawn and heard is only tested.
 
 **Snow muffles the scene.** This is only tested, like the rest of the sound, by measuring what the
 synthesizer makes.
 
 **The sound follows the page.** This is only tested, by measuring what the built page sends to
 Chromium's audio output. Listen starts the sound, and it follows the volume and the weather, even in
-a hidden tab. Mute stops it, and listening again brings no old drips and no second synthesizer.
-Nobody has yet judged the mix by ear.
+a hidden tab. Mute stops it, and listening again, however soon, brings it back with no old drips and
+no second synthesizer. Nobody has yet judged the mix by ear.
 
 ## Choices where the brief is silent
 
