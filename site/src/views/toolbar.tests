@@ -57,3 +57,11 @@ test "the wheels can be changed even when they can't be saved" {
   tab.type("Sun after wind", "84")
   expect odds_after(tab, :wind) == "84 3 5 5 3"
 }
+
+test "a look at another climate doesn't cost the wheels that one has made" {
+  tab = open_tab("/")
+  tab.type("Sun after wind", "84")
+  tab.type("Climate", "Clockwork")
+  tab.reload()
+  expect odds_after(tab, :wind) == "84 3 5 5 3"
+}
