@@ -19,6 +19,11 @@ import ./views/wheel_card { WheelCard }
 claim never uses tones.barrel_drip except [Synth.follow]
 claim never uses tones.bucket_drip except [Synth.follow]
 
+// Wheels that someone has made aren't replaced unless they agree.
+claim before workshop.replace_wheels(next) {
+  workshop.preset is not none or next == workshop.climate or dialog.confirm returned true
+}
+
 type Shortcut = undo | redo
 
 const commands = [

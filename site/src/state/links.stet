@@ -34,5 +34,5 @@ task open_link {
     if not is_wanted { return }
   }
 
-  workshop.set_climate(shared)
+  workshop.replace_wheels(shared)
 }

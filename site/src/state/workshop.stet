@@ -46,7 +46,7 @@ fn end_gestures() {
   @drag = none
 }
 
-pub fn set_climate(next: Climate) {
+fn set_climate(next: Climate) {
   if next != @saved {
     @history.record(@saved)
     save(next)
@@ -54,6 +54,9 @@ pub fn set_climate(next: Climate) {
 
   end_gestures()
 }
+
+// A stroke or a slider changes one wheel, where this puts others in place of all five.
+pub fn replace_wheels(next: Climate) { set_climate(next) }
 
 pub fn undo_change() {
   var restored = copy @saved

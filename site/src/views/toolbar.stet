@@ -48,7 +48,7 @@ view ClimatePicker() {
     <select
       value={@chosen}
       on.change={
-        if Preset.from_name(value) is some(preset) { workshop.set_climate(preset.climate()) }
+        if Preset.from_name(value) is some(preset) { workshop.replace_wheels(preset.climate()) }
       }
     >
       if workshop.preset is none { <option value="own">"Your own"</option> }
