@@ -23,16 +23,20 @@ It's written in Stet, whose pages are experimental. It has only been tried in Ch
 - The forecast gives each weather's long-run share, and warns of any weather, or round of weathers,
   that the wheels can never leave. Try the climate "Two fates".
 - Your wheels, pace and volume are saved in the browser, and **Copy a link** shares the wheels.
+  A link or a ready-made climate asks before it replaces wheels of your own.
 
 ## The rules that it keeps
 
 A proof is about calls that return. That the page never panics is only tested. The proofs count time
-in ticks, and that the page makes five of those a second is only tested too. The proof about drawing
-a spin's slot rests on Stet's experimental model of a page.
+in ticks, and that the page makes five of those a second is only tested too. The proofs about what
+the page itself does rest on Stet's experimental model of a page.
 
 **Each wheel's wedges total exactly one hundred.** This is proved of every wheel, however it was
 made. Saved or linked wheels that don't add up are refused. Which slots a stroke paints is only
 tested, as are taking a stroke back, and a slider's keeping the other wedges in proportion.
+
+**Your own wheels aren't replaced unasked.** It's proved that a link or a ready-made climate takes
+their place only after a yes. Saving and Undo are only tested.
 
 **A wedge of zero is never chosen.**
 

@@ -1,7 +1,6 @@
 // Wheels can be sent to a friend in a link.
 import browser
 import router
-import widgets/dialog
 import widgets/toasts
 import ../rules/recipe { read_recipe, write_recipe }
 import ./workshop
@@ -25,14 +24,5 @@ task open_link {
 
   shared = read_recipe(recipe)
     else return toasts.show("That link is damaged, so your wheels are as they were.", kind: :error)
-  if workshop.preset is none and shared != workshop.climate {
-    is_wanted = await dialog.confirm(
-      "Replace your wheels with the ones in this link?",
-      accept: "Use the link’s",
-      decline: "Keep mine",
-    )
-    if not is_wanted { return }
-  }
-
-  workshop.replace_wheels(shared)
+  workshop.offer_wheels(shared, "Replace your wheels with the ones in this link?", "Use the link’s")
 }

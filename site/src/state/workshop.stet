@@ -1,5 +1,6 @@
 // The climate that the person is making, which is saved in their browser.
 import storage
+import widgets/dialog
 import extra/undo
 import ../rules/climate { Climate }
 import ../rules/recipe { Preset, read_recipe, write_recipe }
@@ -57,6 +58,18 @@ fn set_climate(next: Climate) {
 
 // A stroke or a slider changes one wheel, where this puts others in place of all five.
 pub fn replace_wheels(next: Climate) { set_climate(next) }
+
+// Undo doesn't outlast a reload, so this asks before it replaces wheels that the person has made.
+pub action offer_wheels(next: Climate, question: Text, accept: Text) {
+  skip if running
+
+  if @preset is none and next != @climate {
+    is_wanted = await dialog.confirm(question, accept: accept, decline: "Keep mine")
+    if not is_wanted { return }
+  }
+
+  replace_wheels(next)
+}
 
 pub fn undo_change() {
   var restored = copy @saved

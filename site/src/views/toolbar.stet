@@ -40,17 +40,21 @@ pub view Toolbar() {
   </div>
 }
 
+fn offer_preset(name: Str) {
+  preset = Preset.from_name(name) else return
+  workshop.offer_wheels(
+    preset.climate(),
+    "Replace your wheels with “{preset.label}”?",
+    "Replace them",
+  )
+}
+
 view ClimatePicker() {
   live chosen: Text = workshop.preset?.name else "own"
 
   <label>
     "Climate"
-    <select
-      value={@chosen}
-      on.change={
-        if Preset.from_name(value) is some(preset) { workshop.replace_wheels(preset.climate()) }
-      }
-    >
+    <select value={@chosen} on.change={offer_preset(value)}>
       if workshop.preset is none { <option value="own">"Your own"</option> }
       for preset in Preset.all { <option value={preset.name}>{preset.label}</option> }
     </select>

@@ -34,6 +34,8 @@ test "Undo brings back wheels that a preset replaced, and a whole slide is one s
   tab.type("Sun after wind", "84")
   expect tab.value("Climate") == "own"
   tab.type("Climate", "Clockwork")
+  tab.click("Replace them")
+  expect odds_after(tab, :wind) == "0 0 100 0 0" and tab.value("Climate") == "clockwork"
   tab.click("Undo")
   expect odds_after(tab, :wind) == "84 3 5 5 3" and tab.value("Climate") == "own"
   tab.press("ctrl+z")
@@ -46,6 +48,7 @@ test "another tab's wheels aren't lost to this one's Undo or slider" {
   (tab, other) = (open_tab("/"), open_tab("/"))
   tab.type("Sun after wind", "84")
   other.type("Climate", "Clockwork")
+  other.click("Replace them")
   expect tab.is_disabled("Undo")
   tab.type("Sun after wind", "10")
   expect odds_after(other, :wind) == "10 0 90 0 0"
@@ -64,4 +67,14 @@ test "a look at another climate doesn't cost the wheels that one has made" {
   tab.type("Climate", "Clockwork")
   tab.reload()
   expect odds_after(tab, :wind) == "84 3 5 5 3"
+}
+
+test "an arrow key on the list of climates asks too, and a no leaves the list as it was" {
+  tab = open_tab("/")
+  tab.type("Sun after wind", "84")
+  tab.press_in("Climate", "down")
+  expect tab.is_visible("Replace your wheels with “Changeable”?")
+  tab.click("Keep mine")
+  expect odds_after(tab, :wind) == "84 3 5 5 3"
+  expect tab.value("Climate") == "own" and tab.is_focused("Climate")
 }
