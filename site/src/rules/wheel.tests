@@ -27,3 +27,14 @@ test "giving a wedge the size that it has changes nothing" (cuts: [Percent; 4], 
   wheel = wheel_cut_at(cuts)
   expect wheel.resized(weather, wheel.wedge(weather)) == wheel
 }
+
+// Drizzle is due 0.98 of a slot here.
+test "a nudge to one wedge doesn't wipe out a rare weather" {
+  expect wheel_of([50, 25, 1, 24, 0]).resized(:sun, 51).wedges == [51, 24, 1, 24, 0]
+}
+
+test "a wedge that has been squeezed out doesn't come back as the squeeze goes on" {
+  wheel = wheel_of([40, 18, 30, 5, 7])
+  expect wheel.resized(:sun, 95).wedge(:storm) == 0
+  expect wheel.resized(:sun, 96).wedge(:storm) == 0
+}
