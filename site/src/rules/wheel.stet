@@ -31,6 +31,12 @@ pub fn Wheel.weather_at(self, slot: Slot) -> Weather {
   :snow
 }
 
+// Rounding explains the two parts: with half a slot less, the first has no more for its weight than
+// the second has with half a slot more.
+spec fn is_in_proportion(part: Int, weight: Int, other_part: Int, other_weight: Int) -> Bool {
+  (2 * part - 1) * other_weight <= (2 * other_part + 1) * weight
+}
+
 // Gives one wedge a new size. The others share what's left in the proportions that they had, or
 // evenly if they had nothing.
 pub fn Wheel.resized(self, weather: Weather, size: Percent) -> Wheel {
@@ -38,6 +44,23 @@ pub fn Wheel.resized(self, weather: Weather, size: Percent) -> Wheel {
   claim every other: Weather {
     if other != weather and @wedge(other) == 0 and @wedge(weather) < 100 {
       result.wedge(other) == 0
+    }
+  }
+
+  claim every a: Weather {
+    every b: Weather {
+      if a != weather and b != weather {
+        is_in_proportion(result.wedge(a), @wedge(a), result.wedge(b), @wedge(b))
+      }
+    }
+  }
+
+  // A weather that was rarer than another never becomes likelier than it.
+  claim every a: Weather {
+    every b: Weather {
+      if a != weather and b != weather and @wedge(a) < @wedge(b) {
+        result.wedge(a) <= result.wedge(b)
+      }
     }
   }
 

@@ -38,3 +38,11 @@ test "a wedge that has been squeezed out doesn't come back as the squeeze goes o
   expect wheel.resized(:sun, 95).wedge(:storm) == 0
   expect wheel.resized(:sun, 96).wedge(:storm) == 0
 }
+
+test "as one wedge grows, no other ever does" (cuts: [Percent; 4], weather: Weather) {
+  wheel = wheel_cut_at(cuts)
+  for size in 0..100 {
+    (before, after) = (wheel.resized(weather, size), wheel.resized(weather, size + 1))
+    expect Weather.all.filter(it => after.wedge(it) > before.wedge(it)) == [weather]
+  }
+}
