@@ -32,8 +32,10 @@ in ticks, and that the page makes five of those a second is only tested too. The
 the page itself does rest on Stet's experimental model of a page.
 
 **Each wheel's wedges total exactly one hundred.** This is proved of every wheel, however it was
-made. Saved or linked wheels that don't add up are refused. Which slots a stroke paints is only
-tested, as are taking a stroke back, and a slider's keeping the other wedges in proportion.
+made. Saved or linked wheels that don't add up are refused. It's also proved that resizing one wedge
+keeps the others in proportion, as nearly as whole slots allow, and never swaps two of them in size.
+Which slots a stroke paints is only tested, as are taking a stroke back, and that no other wedge
+grows as a slider goes up.
 
 **Your own wheels aren't replaced unasked.** It's proved that a link or a ready-made climate takes
 their place only after a yes. Saving and Undo are only tested.

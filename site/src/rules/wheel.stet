@@ -71,7 +71,8 @@ pub fn Wheel.resized(self, weather: Weather, size: Percent) -> Wheel {
   Wheel { wedges }
 }
 
-// Each part's rounding error is carried into the next, so that nothing is gained or lost.
+// Hands out the slots one at a time, each to the part that's furthest behind (Sainte-Laguë's
+// method). So a larger amount never gives any part less.
 fn share_out(amount: Percent, weights: [Percent; 5]) -> [Percent; 5] {
   proved require weights.sum() > 0
   claim result.sum() == amount
@@ -79,16 +80,29 @@ fn share_out(amount: Percent, weights: [Percent; 5]) -> [Percent; 5] {
     if weights[i] == 0 { result[i] == 0 }
   }
 
-  whole = weights.sum()
-  var parts: [Percent; 5] = [0; 5], carry = whole / 2
-  for i, weight in weights {
-    invariant 0 <= carry < whole
-    invariant parts[..i].sum() * whole + carry == amount * weights[..i].sum() + whole / 2
+  var parts: [Percent; 5] = [0; 5]
+  for given in 0..amount {
+    invariant parts.sum() == given
+    invariant every a in 0..5 {
+      every b in 0..5 { is_in_proportion(parts[a], weights[a], parts[b], weights[b]) }
+    }
 
-    due = amount * weight + carry
-    parts[i] = due / whole
-    carry = due % whole
+    parts[furthest_behind(parts, weights)] += 1
   }
 
   parts
+}
+
+// The part that would have the least for its weight, if each had half a slot more.
+fn furthest_behind(parts: [Percent; 5], weights: [Percent; 5]) -> Size {
+  claim result < 5 and every i in 0..5 {
+    is_in_proportion(parts[result] + 1, weights[result], parts[i], weights[i])
+  }
+
+  var found: Size = 0
+  for i in 1..5 {
+    if (2 * parts[i] + 1) * weights[found] < (2 * parts[found] + 1) * weights[i] { found = i }
+  }
+
+  found
 }
