@@ -1,7 +1,7 @@
 // The climate that the person is making, which is saved in their browser.
 import storage
-import widgets/dialog
 import extra/undo
+import widgets/dialog
 import ../rules/climate { Climate }
 import ../rules/recipe { Preset, read_recipe, write_recipe }
 import ../rules/rim { Rim }

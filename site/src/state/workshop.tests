@@ -1,0 +1,41 @@
+import test_tabs { BrowserTab, open_tab }
+import ../reading { odds_after, wheel }
+
+with test_tabs
+
+// The places are fractions of the slider's length.
+fn drag_slider(tab: BrowserTab, label: Str, places: [F64]) {
+  box = tab.bounding_box(label)
+  for i, place in places {
+    tab.point_at(label, place * box.width, box.height / 2.0)
+    if i == 0 { tab.pointer_down() }
+  }
+
+  tab.pointer_up()
+}
+
+// Goes a quarter of the way round, and leaves the pointer down.
+fn begin_sweep(tab: BrowserTab, weather: Weather) {
+  tab.point_at(wheel(weather), 0.0, -50.0)
+  tab.pointer_down()
+  tab.point_at(wheel(weather), 50.0, 0.0)
+}
+
+test "a second drag of a slider starts from the wheel on show, and is undone by itself" {
+  tab = open_tab("/")
+  drag_slider(tab, "Sun after sun", [0.4, 0.99])
+  expect odds_after(tab, :sun) == "100 0 0 0 0"
+  drag_slider(tab, "Sun after sun", [0.95, 0.01])
+  after_second = odds_after(tab, :sun)
+  tab.click("Undo")
+  expect (after_second, odds_after(tab, :sun)) == ("0 25 25 25 25", "100 0 0 0 0")
+}
+
+test "Undo in the middle of a stroke takes back just the stroke" {
+  tab = open_tab("/")
+  tab.type("Sun after wind", "84")
+  begin_sweep(tab, :sun)
+  tab.press("ctrl+z")
+  tab.pointer_up()
+  expect odds_after(tab, :sun) == "40 18 30 5 7" and odds_after(tab, :wind) == "84 3 5 5 3"
+}
