@@ -94,6 +94,8 @@ no second synthesizer. Nobody has yet judged the mix by ear.
   100.1. They assume that you leave the wheels to spin by themselves.
 - When a stroke ends, each weather's paint is gathered into one wedge, in a fixed order.
 - A slider leaves other wedges of zero at zero, unless all four are, when they grow evenly.
+- A slide lasts until you let go of the slider or move the focus on. It's one step for Undo, and
+  going back within it brings back the wedges that it squeezed out.
 - Skipping to a weather isn't a spin, so it ignores the odds, and can get you out of a trap.
 - Each visit starts on a dry, sunny morning with three birds.
 

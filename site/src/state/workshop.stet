@@ -9,8 +9,8 @@ import ../rules/stroke { Stroke }
 import ../rules/weather { Weather }
 import ../rules/wheel { Percent, Wheel }
 
-// A slider's moves all start from the wheel as it was before the first of them. Otherwise a slide
-// to the end and back would lose the other wedges' proportions.
+// Until a slider is let go or left, its moves all start from the wheel as it was before the first
+// of them. Otherwise a slide to the end and back would lose the other wedges' proportions.
 data Slide { from: Weather, to: Weather, before: Wheel }
 
 // A stroke that's under way. It isn't saved until its pointer lifts.
@@ -72,6 +72,7 @@ pub action offer_wheels(next: Climate, question: Text, accept: Text) {
 }
 
 pub fn undo_change() {
+  if @drag is not none { return cancel_stroke() }
   var restored = copy @saved
   if @history.undo(edit restored) { save(restored) }
   end_gestures()
@@ -98,6 +99,11 @@ pub fn resize(from: Weather, to: Weather, size: Percent) {
   before = @saved.wheel(from)
   set_climate(@saved.with_wheel(from, before.resized(to, size)))
   @slide = Slide { from, to, before }
+}
+
+// A slider may lose the focus just after the next one's slide has begun, so it ends only its own.
+pub fn end_slide(from: Weather, to: Weather) {
+  if @slide is some(slide) and slide.from == from and slide.to == to { @slide = none }
 }
 
 pub fn choose_brush(chosen: Weather?) { @brush = chosen }

@@ -32,6 +32,27 @@ test "a second drag of a slider starts from the wheel on show, and is undone by 
   expect (after_second, odds_after(tab, :sun)) == ("0 25 25 25 25", "100 0 0 0 0")
 }
 
+test "a drag to the end and back keeps the other wedges, and may end off the slider" {
+  tab = open_tab("/")
+  drag_slider(tab, "Sun after sun", [0.4, 0.99, -0.3])
+  expect odds_after(tab, :sun) == "0 30 50 8 12"
+  drag_slider(tab, "Sun after sun", [0.99])
+  tab.click("Undo")
+  expect odds_after(tab, :sun) == "0 30 50 8 12"
+}
+
+test "lifting a finger ends a slide too" {
+  tab = open_tab("/")
+  width = tab.bounding_box("Sun after sun").width
+  for (from, to) in [(0.4, 0.99), (0.95, 0.01)] {
+    tab.finger_down("Sun after sun", from * width, 12.0)
+    tab.finger_move("Sun after sun", to * width, 12.0)
+    tab.finger_up()
+  }
+
+  expect odds_after(tab, :sun) == "0 25 25 25 25"
+}
+
 test "Undo in the middle of a stroke takes back just the stroke" {
   tab = open_tab("/")
   tab.type("Sun after wind", "84")
@@ -52,6 +73,10 @@ fn make(tab: BrowserTab, gesture: Gesture, place: F64) {
       tab.press("tab")
     }
     :stroke | :regretted_stroke => {
+      // A quarter turn of the rarest weather is sure to change the wheel.
+      sizes = odds_after(tab, :sun).words().list().filter_map(size => size.to_int())
+      rarest = Weather.all.min_by(weather => sizes[Int(weather)]) else panic("there are five")
+      tab.click("Paint {rarest.name}")
       begin_sweep(tab, :sun)
       if gesture == :regretted_stroke { tab.press("ctrl+z") }
       tab.pointer_up()

@@ -80,6 +80,9 @@ view WedgeSlider(from: Weather, to: Weather) {
       style.--filled="{@size}%"
       value={@size}
       on.input={workshop.resize(from, to, value)}
+      on.pointerup={workshop.end_slide(from, to)}
+      on.pointercancel={workshop.end_slide(from, to)}
+      on.blur={workshop.end_slide(from, to)}
     />
     <b>{@size}</b>
   </div>
