@@ -109,3 +109,13 @@ test "whichever gesture follows which, Undo and Redo go through them one at a ti
     expect odds_after(tab, :sun) == later
   }
 }
+
+// A browser cancels a touch that it takes for a scroll, or for a resting palm.
+test "a stroke outlasts another touch that's canceled" {
+  tab = open_tab("/")
+  begin_sweep(tab, :sun)
+  tab.finger_down(wheel(:wind), 0.0, -50.0)
+  tab.cancel_touch()
+  tab.pointer_up()
+  expect odds_after(tab, :sun) == "15 18 30 5 32"
+}
