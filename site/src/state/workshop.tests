@@ -1,5 +1,5 @@
 import random
-import test_tabs { BrowserTab, open_tab }
+import test_tabs { BrowserTab, css, open_tab }
 import ../reading { odds_after, wheel }
 
 with test_tabs
@@ -118,4 +118,26 @@ test "a stroke outlasts another touch that's canceled" {
   tab.cancel_touch()
   tab.pointer_up()
   expect odds_after(tab, :sun) == "15 18 30 5 32"
+}
+
+test "nothing that another pointer does changes a stroke" {
+  set_time_limit(120s)
+  tab = open_tab("/")
+  begin_sweep(tab, :sun)
+  for target in [wheel(:sun), wheel(:wind), css(".forecast h2")] {
+    for is_canceled in [false, true] {
+      always(
+        () => odds_after(tab, :sun) == "15 18 30 5 32" and tab.is_disabled("Undo"),
+        () => {
+          tab.finger_down(target, 40.0, 10.0)
+          tab.finger_move(target, 30.0, 20.0)
+          if is_canceled { tab.cancel_touch() } else { tab.finger_up() }
+        },
+      )
+    }
+  }
+
+  tab.pointer_up()
+  tab.reload()
+  expect odds_after(tab, :sun) == "15 18 30 5 32" and odds_after(tab, :wind) == "20 15 25 25 15"
 }
