@@ -125,6 +125,10 @@ pub fn finish_stroke(pointer: Int) {
 
 pub fn cancel_stroke() { @drag = none }
 
+pub fn cancel_stroke_of(pointer: Int) {
+  if @drag?.pointer == pointer { cancel_stroke() }
+}
+
 // A button that's let go in another window is never reported.
 task cancel_on_leaving {
   loop {

@@ -54,7 +54,7 @@ view PaintableWheel(weather: Weather) {
       if position_of(event) is some(position) { workshop.move_stroke(event.id, position) }
     }
     on.pointerup={workshop.finish_stroke(event.id)}
-    on.pointercancel={workshop.cancel_stroke()}
+    on.pointercancel={workshop.cancel_stroke_of(event.id)}
   >
     <Face rim={workshop.rim_of(weather)}/>
     <Hub weather={weather}/>
