@@ -30,3 +30,8 @@ test "a dab paints one slot, and a whole turn paints them all" {
 test "a wheel of one weather has no peg to hold" {
   expect Stroke.begin(wheel_of([0, 100, 0, 0, 0]), none, 0.0) is none
 }
+
+test "going back takes all the paint off, even after more than a whole turn" {
+  there_and_back = [40.0, 70.0, 0.0, 30.0, 60.0, 30.0, 0.0, 70.0, 40.0]
+  expect dragged(none, there_and_back) == [40, 30, 0, 20, 10]
+}
