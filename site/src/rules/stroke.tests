@@ -35,3 +35,27 @@ test "going back takes all the paint off, even after more than a whole turn" {
   there_and_back = [40.0, 70.0, 0.0, 30.0, 60.0, 30.0, 0.0, 70.0, 40.0]
   expect dragged(none, there_and_back) == [40, 30, 0, 20, 10]
 }
+
+// One move of the pointer, in slots. Half a turn or more couldn't be told from going the other way.
+type Move = Int where -49 <= it <= 49
+
+test "a stroke paints from its start to the pointer, however it got there" (
+  brush: Weather?,
+  moves: List<Move>,
+) {
+  wheel = wheel_of([40, 30, 0, 20, 10])
+  var stroke = Stroke.begin(wheel, brush, 40.5) else panic("it has pegs")
+  var end = 40
+  for move in moves {
+    end += move
+    stroke.move_to(F64(end.floor_mod(100)) + 0.5)
+  }
+
+  // A brush paints the slot that it's on. A peg drags sun forward, or wind back.
+  paint = brush else if end > 40 { Weather.sun } else { Weather.wind }
+  length = (end - 40).abs() + (if brush is none { 0 } else { 1 })
+  for slot, weather in stroke.rim().slots {
+    is_painted = (slot - min(40, end)).floor_mod(100) < length
+    expect weather == if is_painted { paint } else { wheel.weather_at(slot) }
+  }
+}
