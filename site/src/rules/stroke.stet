@@ -20,7 +20,7 @@ pub fn Stroke.begin(wheel: Wheel, brush: Weather?, position: F64) -> Stroke? {
 }
 
 pub fn Stroke.move_to(edit self, position: F64) {
-  @travel = (@travel + shortest_turn(@latest, position)).clamp(-100.0, 100.0)
+  @travel += shortest_turn(@latest, position)
   @latest = position
 }
 
