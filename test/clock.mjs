@@ -38,4 +38,21 @@ describe("the weather keeps its pace", { concurrency: true, timeout: 180_000 }, 
     assert.ok(await page.run(() => document.hidden));
     await spinIsDueAt(page, due);
   });
+
+  test("however late its timers are", async (context) => {
+    const page = await openAtSlowestPace(context);
+    const due = await spinTime(page);
+    await page.run(() => {
+      const { setTimeout } = window;
+      window.lateness = 0;
+      window.setTimeout = (run, ms = 0, ...rest) => setTimeout(run, ms + lateness, ...rest);
+    });
+
+    // These are part of a tick, a few ticks and many.
+    for (const ms of [170, 730, 4100]) {
+      await page.run((ms) => (lateness = ms), ms);
+      await sleep(7000);
+      await spinIsDueAt(page, due);
+    }
+  });
 });
