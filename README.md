@@ -97,13 +97,17 @@ no second synthesizer. Nobody has yet judged the mix by ear.
 - A slide lasts until you let go of the slider or move the focus on. It's one step for Undo, and
   going back within it brings back the wedges that it squeezed out.
 - Skipping to a weather isn't a spin, so it ignores the odds, and can get you out of a trap.
+- A browser may wake a hidden tab only once a minute if it's muted or very quiet. The weather then
+  catches up in a jump, and each gutter's drips in that jump are heard as one. After a longer sleep,
+  it makes up two minutes at most.
 - Each visit starts on a dry, sunny morning with three birds.
 
 ## The code
 
 In site/src, rules/ has the wheels, the forecast and the yard, and audio/ has the synthesizer.
 Neither knows about the page. state/ has the page's vars, scene/ draws the cottage, and views/ has
-the controls. The scripts in test/ are JavaScript, since a page test can't hear the audio thread.
+the controls. The scripts in test/ are JavaScript, since a page test can't hear the audio thread, and
+its timers are never held back.
 
 It uses Stet's look, icons, toasts, tooltips, dialog, shortcuts and extra/undo. It leaves out
 extra/data_table, since the forecast is a chart of five bars with nothing to sort or filter, and

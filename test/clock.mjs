@@ -54,5 +54,13 @@ describe("the weather keeps its pace", { concurrency: true, timeout: 180_000 }, 
       await sleep(7000);
       await spinIsDueAt(page, due);
     }
+
+    // After a day's sleep, it makes up just two minutes.
+    await page.run(() => {
+      const now = performance.now.bind(performance);
+      lateness = 0;
+      setTimeout(() => (performance.now = () => now() + 86_400_000), 5000);
+    });
+    await spinIsDueAt(page, due + 86_400 - 120);
   });
 });

@@ -5,15 +5,28 @@ import ../rules/yard { ticks_per_second }
 import ./preferences
 import ./workshop
 
+const tick_length = 1s / ticks_per_second
+
+// A browser wakes a hidden tab at least once a minute. A much longer gap means that the device has
+// slept, and making up all of that would hang the page.
+const longest_catch_up = 2m
+
 pub var world = World()
 
 pub live weather = @world.weather
 
 // This runs on a timer and not on frames, so that it goes on while someone reads in another tab.
+// Timers can be very late there, so the clock says how many ticks are due.
 task pass_time {
+  var due = Clock.monotonic() + tick_length
   loop {
-    await sleep(1s / ticks_per_second)
-    tick()
+    await sleep(due - Clock.monotonic())
+    now = Clock.monotonic()
+    due = max(due, now - longest_catch_up)
+    while due <= now {
+      tick()
+      due += tick_length
+    }
   }
 }
 
