@@ -45,7 +45,8 @@ their place only after a yes. Saving and Undo are only tested.
 - Proved: each wedge covers as many of the hundred slots as its size. A spin's slot is drawn afresh
   from all hundred, and it brings the weather that the current wheel has there when it stops. The
   arcs that a wheel is drawn from have that same weather at each slot.
-- Proved: a spell that's left alone lasts just as long as the pace says, whatever the weather.
+- Proved: a spell that's left alone lasts just as long as the pace says, whatever the weather. The
+  compiler checks that only a spin or a skip asks for a new spell.
 - Only tested: that the page spins the wheels that it shows, at the pace that you chose, and that
   the picture stops on the right slot. The browser's random numbers are taken to be fair.
 
@@ -53,13 +54,13 @@ their place only after a yes. Saving and Undo are only tested.
 
 - Proved: each gutter collects just the rain and the snow that melted, so a thaw gives it no more
   than the snow held. Each drop is still in it, has dripped or has overflowed, and only what doesn't
-  fit overflows. With no more water coming, a gutter drips dry. A spin or a skip leaves the whole
-  yard as it was.
+  fit overflows. Each gets its turn to drip at every tick, and with no more water coming, it drips
+  dry. A spin or a skip leaves the whole yard as it was.
 - Proved: a cue for the synthesizer has each gutter's true count of drips. The synthesizer starts a
   gutter's sound just when that count has risen, never more often than it rose, and not for drips
   before its first cue. The compiler checks that nothing else in the page asks for those two sounds.
-- Only tested: that the yard keeps its gutters dripping, that the page passes each cue on, that a
-  sound once started is played once, and that the right drips are drawn.
+- Only tested: that the page passes each cue on, that a sound once started is played once, and that
+  the right drips are drawn.
 
 **The forecast is calculated from the wheels, allowing for weather that can't be reached.**
 

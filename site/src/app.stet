@@ -6,7 +6,9 @@ import widgets/tooltips
 import ./audio/synth { Synth }
 import ./audio/tones
 import ./rules/weather { Weather }
+import ./rules/world { World }
 import ./scene/scene { Scene }
+import ./state/outdoors
 import ./state/workshop
 import ./views/forecast_panel { ForecastPanel }
 import ./views/listen { ListenControls }
@@ -18,6 +20,10 @@ import ./views/wheel_card { WheelCard }
 // A drip's sound begins only when the synthesizer is told of a drip.
 claim never uses tones.barrel_drip except [Synth.follow]
 claim never uses tones.bucket_drip except [Synth.follow]
+
+// Only a skip goes around the wheels, and only Spin now starts a spin early.
+claim never uses World.begin_spell except [World.tick, outdoors.summon]
+claim never uses World.start_spin except [World.tick, outdoors.spin_now]
 
 // Wheels that someone has made aren't replaced unless they agree.
 claim before workshop.replace_wheels(next) {

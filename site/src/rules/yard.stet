@@ -88,6 +88,10 @@ pub fn Yard.tick(edit self, weather: Weather) {
   claim @roof_gutter.collected == old @roof_gutter.collected + runoff(weather, old @snow, @snow)
   claim @porch_gutter.collected == old @porch_gutter.collected + runoff(weather, old @snow, @snow)
 
+  // Whatever the weather, each gets its turn to drip.
+  claim identical(@roof_gutter, ticked(old @roof_gutter, runoff(weather, old @snow, @snow)))
+  claim identical(@porch_gutter, ticked(old @porch_gutter, runoff(weather, old @snow, @snow)))
+
   // A bird returns only after twelve seconds on end of sun or snow, and none stays out in a storm.
   claim @quiet_ticks == if weather is :sun | :snow { old @quiet_ticks + 1 } else { 0 }
   claim if @birds > old @birds { @quiet_ticks >= 12 * ticks_per_second }
@@ -108,6 +112,13 @@ pub fn Yard.tick(edit self, weather: Weather) {
   @roof_gutter.tick(raindrops(weather) + meltwater)
   @porch_gutter.tick(raindrops(weather) + meltwater)
   @move_birds(weather)
+}
+
+// A claim can't call a method that edits, so `tick`'s claims call this.
+fn ticked(before: Gutter, drops: Size) -> Gutter {
+  var gutter = before
+  gutter.tick(drops)
+  gutter
 }
 
 fn Yard.move_birds(edit self, weather: Weather) {

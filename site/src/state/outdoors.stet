@@ -39,10 +39,13 @@ fn tick() {
 
 pub fn spin_now() {
   claim before World.start_spin(_, slot) { last Random.below(100) returned drawn and slot == drawn }
+  claim identical(@world.yard, old @world.yard)
 
   @world.start_spin(Random.below(100))
 }
 
 pub fn summon(chosen: Weather) {
+  claim @world.weather == chosen and identical(@world.yard, old @world.yard)
+
   if chosen != @world.weather { @world.begin_spell(chosen) }
 }

@@ -1,5 +1,5 @@
 import test_tabs { BrowserTab, css, open_tab, wait }
-import ../reading { current_wheel }
+import ../reading { current_wheel, wheel }
 
 with test_tabs
 
@@ -59,4 +59,19 @@ test "the spinner shows the wheel that was spun, and then the new weather's" {
   expect tab.count(css(".disc [data-weather=wind] > .wedge")) == 1
   wait(2s)
   expect tab.count(css(".disc [data-weather=drizzle] > .wedge")) == 1
+}
+
+test "a spin goes by the wheel on show, even before its stroke has ended" {
+  tab = open_tab("/")
+  tab.type("Climate", "Clockwork")
+  tab.click("Paint snow")
+  tab.point_at(wheel(:sun), 0.0, -40.0)
+  tab.pointer_down()
+  for (x, y) in [(40.0, 0.0), (0.0, 40.0), (-40.0, 0.0), (5.0, -40.0)] {
+    tab.point_at(wheel(:sun), x, y)
+  }
+
+  tab.press_in("Spin now", "enter")
+  wait(4s)
+  expect current_wheel(tab) == "After snow"
 }
