@@ -38,13 +38,15 @@ Which slots a stroke paints is only tested, as are taking a stroke back, and tha
 grows as a slider goes up.
 
 **Your own wheels aren't replaced unasked.** It's proved that a link or a ready-made climate takes
-their place only after a yes. Saving and Undo are only tested.
+their place only after a yes. Telling your wheels from a ready-made climate is only tested, as are
+saving and Undo.
 
 **A wedge of zero is never chosen.**
 
 - Proved: each wedge covers as many of the hundred slots as its size. A spin's slot is drawn afresh
   from all hundred, and it brings the weather that the current wheel has there when it stops. The
-  arcs that a wheel is drawn from have that same weather at each slot.
+  arcs that a wheel is drawn from have that same weather at each slot, except under a stroke, whose
+  paint is drawn where you put it and spun as if it had been gathered.
 - Proved: a spell that's left alone lasts just as long as the pace says, whatever the weather. The
   compiler checks that only a spin or a skip asks for a new spell.
 - Only tested: that the page spins the wheels that it shows, at the pace that you chose, and that
@@ -91,12 +93,13 @@ no second synthesizer. Nobody has yet judged the mix by ear.
 
 - If the wheels could end in more than one trap, no single set of shares is sure to come true. The
   forecast then averages the endings by their chances, and says so.
-- Shares are exact fractions, each shown to the nearest tenth, so the figures may total 99.9 or
-  100.1. They assume that you leave the wheels to spin by themselves.
+- Shares are exact fractions, each shown to the nearest tenth, so the figures may total from 99.8
+  to 100.2. They assume that you leave the wheels to spin by themselves.
 - When a stroke ends, each weather's paint is gathered into one wedge, in a fixed order.
 - A slider leaves other wedges of zero at zero, unless all four are, when they grow evenly.
 - A slide lasts until you let go of the slider or move the focus on. It's one step for Undo, and
   going back within it brings back the wedges that it squeezed out.
+- The page keeps one set of wheels, and Undo lasts until you reload or another tab changes them.
 - Skipping to a weather isn't a spin, so it ignores the odds, and can get you out of a trap.
 - A browser may wake a hidden tab only once a minute if it's muted or very quiet. The weather then
   catches up in a jump, and each gutter's drips in that jump are heard as one. After a longer sleep,
