@@ -83,6 +83,8 @@ fn share_out(amount: Percent, weights: [Percent; 5]) -> [Percent; 5] {
   var parts: [Percent; 5] = [0; 5]
   for given in 0..amount {
     invariant parts.sum() == given
+
+    // A slot for the part that's furthest behind never takes it out of proportion with another.
     invariant every a in 0..5 {
       every b in 0..5 { is_in_proportion(parts[a], weights[a], parts[b], weights[b]) }
     }
