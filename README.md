@@ -110,8 +110,8 @@ no second synthesizer. Nobody has yet judged the mix by ear.
 
 In site/src, rules/ has the wheels, the forecast and the yard, and audio/ has the synthesizer.
 Neither knows about the page. state/ has the page's vars, scene/ draws the cottage, and views/ has
-the controls. The scripts in test/ are JavaScript, since a page test can't hear the audio thread, and
-its timers are never held back.
+the controls. The scripts in test/ are JavaScript, since a page test can't hear the audio thread,
+and its timers are never held back.
 
 It uses Stet's look, icons, toasts, tooltips, dialog, shortcuts and extra/undo. It leaves out
 extra/data_table, since the forecast is a chart of five bars with nothing to sort or filter, and

@@ -31,8 +31,8 @@ pub fn Wheel.weather_at(self, slot: Slot) -> Weather {
   :snow
 }
 
-// Rounding explains the two parts: with half a slot less, the first has no more for its weight than
-// the second has with half a slot more.
+// A part is ahead of another by no more than rounding explains. With half a slot less, it has no
+// more for its weight than the other has with half a slot more.
 spec fn is_in_proportion(part: Int, weight: Int, other_part: Int, other_weight: Int) -> Bool {
   (2 * part - 1) * other_weight <= (2 * other_part + 1) * weight
 }

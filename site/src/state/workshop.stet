@@ -56,7 +56,7 @@ fn set_climate(next: Climate) {
   end_gestures()
 }
 
-// A stroke or a slider changes one wheel, where this puts others in place of all five.
+// Unlike a stroke or a slider, this swaps all five wheels, so app.stet claims when it's allowed.
 pub fn replace_wheels(next: Climate) { set_climate(next) }
 
 // Undo doesn't outlast a reload, so this asks before it replaces wheels that the person has made.
