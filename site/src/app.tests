@@ -1,5 +1,5 @@
 import test_tabs { css, open_tab, wait }
-import ./reading { current_wheel }
+import ./reading { current_wheel, odds_after }
 
 with test_tabs
 
@@ -11,6 +11,22 @@ test "the weather goes on while the wheels are put away" {
   wait(21s)
   tab.click("Back to the wheels")
   expect current_wheel(tab) == "After wind"
+}
+
+test "Undo and Redo wait until the wheels are back" {
+  tab = open_tab("/")
+  tab.type("Storm after sun", "0")
+  for (keys, before, after) in [
+    ("ctrl+z", "42 19 32 0 7", "40 18 30 5 7"),
+    ("ctrl+shift+z", "40 18 30 5 7", "42 19 32 0 7"),
+  ] {
+    tab.click("Just the view")
+    tab.press(keys)
+    tab.click("Back to the wheels")
+    expect odds_after(tab, :sun) == before
+    tab.press(keys)
+    expect odds_after(tab, :sun) == after
+  }
 }
 
 test "the page fits a phone and a tablet" {
