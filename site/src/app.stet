@@ -41,6 +41,9 @@ var is_reading = false
 var keys = shortcuts.Listener()
 
 fn press(event: KeyEvent) {
+  // While the wheels are put away, no key saves a change to them.
+  claim if old @is_reading { workshop.save never called }
+
   match @keys.press(event, commands) {
     some(:undo) => workshop.undo_change()
     some(:redo) => workshop.redo_change()

@@ -29,6 +29,33 @@ test "Undo and Redo wait until the wheels are back" {
   }
 }
 
+test "no key changes the wheels or their history while they're put away" {
+  set_time_limit(120s)
+  tab = open_tab("/")
+  tab.set_reduced_motion(true)
+  tab.type("Storm after sun", "0")
+  tab.type("Sun after wind", "84")
+  tab.click("Undo")
+  saved = tab.stored(:local, "wheels") else panic("the wheels have been changed")
+
+  // On the button, Enter and Space would bring the wheels back.
+  tab.click("Just the view")
+  tab.focus("Volume")
+  letters = "a b c d e f g h i j k l m n o p q r s t u v w x y z"
+  for key in "{letters} up down left right home end escape enter space backspace delete".words() {
+    for held in ["", "ctrl+", "ctrl+shift+"] {
+      tab.press("{held}{key}")
+      expect tab.stored(:local, "wheels") == saved
+    }
+  }
+
+  tab.click("Back to the wheels")
+  tab.click("Redo")
+  expect odds_after(tab, :wind) == "84 3 5 5 3"
+  for _ in 0..2 { tab.click("Undo") }
+  expect tab.value("Climate") == "changeable"
+}
+
 test "the page fits a phone and a tablet" {
   tab = open_tab("/")
   tab.type("Climate", "Two fates")
