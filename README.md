@@ -16,7 +16,7 @@ It's written in Stet, whose pages are experimental. It has only been tried in Ch
 ## Using it
 
 - Press **Listen**. The weather goes on while you read in another tab, and **Just the view** puts
-  the wheels away.
+  the wheels away. The keys for Undo and Redo do nothing until the wheels are back.
 - To resize wedges, drag a wheel's pegs, or choose a paint pot and sweep round a wheel, or use the
   sliders, which also take the arrow keys. Escape takes back a stroke, and Ctrl+Z or ⌘Z undoes one.
 - **Spin now** spins early. The button at the top of a wheel skips to that weather.
@@ -40,6 +40,10 @@ grows as a slider goes up.
 **Your own wheels aren't replaced unasked.** It's proved that a link or a ready-made climate takes
 their place only after a yes. Telling your wheels from a ready-made climate is only tested, as are
 saving and Undo.
+
+**No key changes your wheels while they're put away.** It's proved that the page's handler for keys
+saves no change to them then. That no key gets to them another way, and that Undo and Redo work
+again afterward, is only tested.
 
 **A wedge of zero is never chosen.**
 

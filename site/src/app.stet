@@ -44,6 +44,7 @@ fn press(event: KeyEvent) {
   // While the wheels are put away, no key saves a change to them.
   claim if old @is_reading { workshop.save never called }
 
+  if @is_reading { return }
   match @keys.press(event, commands) {
     some(:undo) => workshop.undo_change()
     some(:redo) => workshop.redo_change()
