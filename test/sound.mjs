@@ -44,9 +44,8 @@ listeningTest("a Mute that comes as the sound is starting doesn't spoil Listen",
 // A browser hides the audio thread from a page that isn't on https.
 test("with no audio thread, it says why it's silent", { timeout: 120_000 }, async (context) => {
   const page = await openPage(context);
-  const shows = (text) => page.run((text) => document.body.innerText.includes(text), text);
   await page.run(() => delete BaseAudioContext.prototype.audioWorklet);
   await page.click("Listen");
-  await eventually("it says why", () => shows("It needs Web Audio, on an https page."));
-  assert.ok(!(await shows("Mute")));
+  await eventually("it says why", () => page.shows("It needs Web Audio, on an https page."));
+  assert.ok(!(await page.shows("Mute")));
 });

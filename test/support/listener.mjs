@@ -4,23 +4,40 @@ import { test } from "node:test";
 import { setTimeout as sleep } from "node:timers/promises";
 import { openTab } from "./chromium.mjs";
 
-// Runs in the page. It puts a meter in front of the speakers, and a probe on each synthesizer.
+// Runs in the page. It puts a meter in front of the speakers, and a probe on each synthesizer. It
+// also lets a test play the browser's part in stopping and starting the audio.
 function wiretap() {
   const { AudioContext, AudioWorkletNode } = window;
   window.readings = [];
   window.probes = [];
+  window.contexts = [];
+  window.refusal = null;
+  window.unasked = (change) => AudioContext.prototype[change].call(contexts.at(-1));
+
+  const refused = () => new DOMException("The audio is in use.", "NotAllowedError");
 
   window.AudioContext = class extends AudioContext {
     destination = new GainNode(this);
 
     constructor(options) {
+      if (refusal === "throw") throw refused();
       super(options);
+      if (refusal) super.suspend();
+      contexts.push(this);
+      this.addEventListener("statechange", (event) => {
+        if (this.state !== "running") this.meter?.port.postMessage("stopped");
+      });
       this.destination.connect(super.destination);
       this.audioWorklet?.addModule("/meter.js").then(() => {
-        const meter = new AudioWorkletNode(this, "meter");
-        meter.port.onmessage = ({ data }) => readings.push(data);
-        this.destination.connect(meter).connect(super.destination);
+        this.meter = new AudioWorkletNode(this, "meter");
+        this.meter.port.onmessage = ({ data }) => readings.push(data);
+        this.destination.connect(this.meter).connect(super.destination);
       });
+    }
+
+    resume() {
+      if (refusal === "ignore") return new Promise(() => {});
+      return refusal ? Promise.reject(refused()) : super.resume();
     }
   };
 
@@ -65,6 +82,16 @@ export async function openPage(context) {
         slider.dispatchEvent(new Event("input", { bubbles: true }));
       }, label, value),
 
+    label: () => tab.run(() => document.querySelector(".listen button").textContent),
+
+    shows: (text) => tab.run((text) => document.body.innerText.includes(text), text),
+
+    // Has the browser "suspend", "resume" or "close" the audio.
+    unasked: (change) => tab.run((change) => unasked(change), change),
+
+    // The browser may "reject" a request to resume, "ignore" it, or "throw" at new audio too.
+    refuse: (how) => tab.run((how) => (refusal = how), how),
+
     gutterWater: () => tab.run(() => parseInt(document.querySelector(".gauge dd").textContent)),
 
     // The roof's drips so far, which the scene numbers from zero.
@@ -85,13 +112,14 @@ export async function openPage(context) {
 
     // Counts the roof's drips so far. Unlike a gust or a chime, a drip is loud and soon over. In
     // twenty minutes of sound, each drip scored over 0.003 here, and nothing else reached 0.0003.
-    async dripsHeard() {
+    // That was before the dove was back. Two of its songs at once have scored up to 0.002.
+    async dripsHeard({ withDove = false } = {}) {
       const powers = await tab.run(() => readings.map((reading) => reading.barrel));
       const mean = (from, to) => powers.slice(from, to).reduce((a, b) => a + b) / (to - from);
       let drips = 0;
       for (let at = 6; at + 17 <= powers.length; at++) {
         const background = Math.max(mean(at - 6, at - 1), mean(at + 12, at + 17));
-        if (mean(at, at + 3) - 2 * background > 0.001) {
+        if (mean(at, at + 3) - 2 * background > (withDove ? 0.0025 : 0.001)) {
           drips++;
           at += 15;
         }
@@ -114,16 +142,18 @@ export async function openPage(context) {
       return Math.sqrt(Math.min(power("left"), power("right")));
     },
 
-    // Whether nothing reaches either speaker for a second.
-    async isSilent() {
+    // Whether nothing reaches either speaker for a while.
+    async isSilent(seconds = 1) {
       const from = await tab.run(() => readings.length);
-      await sleep(1000);
+      await sleep(1000 * seconds);
       const heard = await tab.run((from) => readings.slice(from), from);
       return heard.every(({ left, right }) => left + right < 1e-12);
     },
 
+    // A probe keeps its last samples when its audio is closed.
     synthesizersPlaying: () =>
       tab.run(() => probes.filter((probe) => {
+        if (probe.context.state === "closed") return false;
         const samples = new Float32Array(probe.fftSize);
         probe.getFloatTimeDomainData(samples);
         return samples.some((sample) => sample !== 0);
@@ -134,6 +164,26 @@ export async function openPage(context) {
 // At the usual volume, sun is between these two, and a storm is above both.
 export const audible = 0.002;
 export const stormy = 0.07;
+
+export const refusalNotice = "The browser is holding back the sound";
+
+// The button has two seconds. They're timed in the page, so that a slow reply doesn't count.
+export async function buttonSays(page, expected) {
+  const label = await page.run(async (expected) => {
+    const button = document.querySelector(".listen button");
+    for (let waits = 0; waits < 40 && button.textContent !== expected; waits++) {
+      await new Promise((resolve) => setTimeout(resolve, 50));
+    }
+    return button.textContent;
+  }, expected);
+  assert.equal(label, expected);
+}
+
+export async function isPlaying(page) {
+  await eventually("sound comes out", async () => (await page.loudness(0.2)) > audible);
+  assert.equal(await page.label(), "Mute");
+  assert.equal(await page.synthesizersPlaying(), 1);
+}
 
 // Each test begins with Listen, on wheels that keep sun or storm until it skips to another weather.
 export function listeningTest(title, steps) {

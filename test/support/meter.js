@@ -4,6 +4,12 @@ const span = sampleRate / 100;
 class Meter extends AudioWorkletProcessor {
   frames = [];
 
+  // It's told when the audio stops, so that its next reading has nothing from before that.
+  constructor() {
+    super();
+    this.port.onmessage = () => (this.frames = []);
+  }
+
   process([[left = new Float32Array(128), right = left]]) {
     left.forEach((sample, at) => this.frames.push([sample, right[at]]));
     if (this.frames.length >= span) this.report(this.frames.splice(0, span));
