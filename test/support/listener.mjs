@@ -12,6 +12,7 @@ function wiretap() {
   window.probes = [];
   window.contexts = [];
   window.refusal = null;
+  window.isNewsHeld = false;
   window.unasked = (change) => AudioContext.prototype[change].call(contexts.at(-1));
 
   const refused = () => new DOMException("The audio is in use.", "NotAllowedError");
@@ -26,6 +27,7 @@ function wiretap() {
       contexts.push(this);
       this.addEventListener("statechange", (event) => {
         if (this.state !== "running") this.meter?.port.postMessage("stopped");
+        if (isNewsHeld) event.stopImmediatePropagation();
       });
       this.destination.connect(super.destination);
       this.audioWorklet?.addModule("/meter.js").then(() => {
@@ -86,6 +88,9 @@ export async function openPage(context) {
 
     shows: (text) => tab.run((text) => document.body.innerText.includes(text), text),
 
+    notices: () =>
+      tab.run(() => [...document.querySelectorAll(".toast")].map((it) => it.textContent).join()),
+
     // Has the browser "suspend", "resume" or "close" the audio.
     unasked: (change) => tab.run((change) => unasked(change), change),
 
@@ -126,6 +131,8 @@ export async function openPage(context) {
       }
       return drips;
     },
+
+    forgetReadings: () => tab.run(() => (readings.length = 0)),
 
     // The meter's next readings. The seconds are by the audio clock, which stops during Mute.
     async record(seconds) {

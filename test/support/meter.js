@@ -23,6 +23,8 @@ class Meter extends AudioWorkletProcessor {
       right: power((_, right) => right),
       // This mix cancels the porch's bucket, on the right, and leaves the roof's barrel.
       barrel: power((left, right) => left - (3 / 7) * right),
+      // A mean keeps only the lowest notes, so this hears a storm and not the birds.
+      rumble: (frames.reduce((sum, [left]) => sum + left, 0) / span) ** 2,
     });
   }
 }

@@ -1,0 +1,95 @@
+#!/usr/bin/env node
+// However the sound stops and comes back, none of the weather from before is heard in it.
+import assert from "node:assert/strict";
+import { setTimeout as sleep } from "node:timers/promises";
+import { buttonSays, eventually, isPlaying, listeningTest, stormy } from "./support/listener.mjs";
+
+const suspend = (page) => page.unasked("suspend");
+const resume = (page) => page.unasked("resume");
+const close = (page) => page.unasked("close");
+
+async function listen(page) {
+  await buttonSays(page, "Listen");
+  await page.click("Listen");
+}
+
+// New audio has to load the synthesizer's script again.
+async function closeAndStall(page) {
+  await close(page);
+  await page.run(() => {
+    const { addModule } = Worklet.prototype;
+    const loaded = new Promise((resolve) => (window.finishLoading = resolve));
+    Worklet.prototype.addModule = async function (address, ...rest) {
+      if (address !== "/meter.js") await loaded;
+      return addModule.call(this, address, ...rest);
+    };
+  });
+  await listen(page);
+}
+
+// A frozen page hears nothing of the audio until it thaws, so it can't stop the first moment.
+const freeze = (page) => page.run(() => ((isNewsHeld = true), unasked("suspend")));
+async function thaw(page) {
+  await resume(page);
+  await page.run(() => {
+    isNewsHeld = false;
+    contexts.at(-1).dispatchEvent(new Event("statechange"));
+  });
+  await page.record(0.3);
+  await page.forgetReadings();
+}
+
+const ways = [
+  ["Mute and Listen", (page) => page.click("Mute"), listen],
+  ["a suspension and Listen", suspend, listen],
+  ["a suspension that ends by itself", suspend, resume],
+  ["a close and Listen", close, listen],
+  ["a close and a slow start", closeAndStall, (page) => page.run(() => finishLoading())],
+  ["a suspension that the page hears of afterward", freeze, thaw],
+];
+
+// A silent tab that's hidden may go a minute between timers, so the audio can wake before they do.
+async function holdTimers(page) {
+  await page.run(() => {
+    const { setTimeout } = window;
+    const held = [];
+    window.setTimeout = (run, ms, ...rest) => {
+      if (ms > 50) return -held.push(run);
+      return setTimeout(run, ms, ...rest);
+    };
+    window.releaseTimers = () => ((window.setTimeout = setTimeout), held.forEach((run) => run()));
+  });
+  await sleep(500);
+}
+
+const skipAhead = (page, seconds) =>
+  page.run((seconds) => {
+    const now = performance.now.bind(performance);
+    performance.now = () => now() + 1000 * seconds;
+  }, seconds);
+
+for (const [way, stop, bringBack] of ways) {
+  listeningTest(`after ${way}, a storm that has passed isn't heard`, async (page) => {
+    await page.slide("Sun after storm", 100);
+    await page.click("Skip to storm");
+    await eventually("the storm is heard", async () => (await page.loudness()) > stormy);
+    await holdTimers(page);
+    await stop(page);
+    await eventually("it's silent", () => page.isSilent(0.2));
+
+    // That's long enough for the storm to end, and for the gutters to drip dry.
+    await skipAhead(page, 115);
+    await page.forgetReadings();
+    await bringBack(page);
+    await isPlaying(page);
+    await page.run(() => releaseTimers());
+    await page.record(1.5);
+
+    assert.equal(await page.gutterWater(), 0);
+    assert.equal(await page.dripsHeard({ withDove: true }), 0);
+
+    // Sun has reached 0.026 here, a storm 0.06, and thunder 0.17.
+    const rumble = await page.run(() => Math.sqrt(Math.max(...readings.map((it) => it.rumble))));
+    assert.ok(rumble < 0.035, `It rumbles at ${rumble}.`);
+  });
+}
