@@ -17,6 +17,8 @@ It's written in Stet, whose pages are experimental. It has only been tried in Ch
 
 - Press **Listen**. The weather goes on while you read in another tab, and **Just the view** puts
   the wheels away. The keys for Undo and Redo do nothing until the wheels are back.
+- If the browser stops the sound, as it may for a call, the button goes back to **Listen**. The sound
+  returns at one press, or when the browser restarts it. If the browser refuses, the page says so.
 - To resize wedges, drag a wheel's pegs, or choose a paint pot and sweep round a wheel, or use the
   sliders, which also take the arrow keys. Escape takes back a stroke, and Ctrl+Z or ⌘Z undoes one.
 - **Spin now** spins early. The button at the top of a wheel skips to that weather.
@@ -93,6 +95,15 @@ Chromium's audio output. Listen starts the sound, and it follows the volume and 
 a hidden tab. Mute stops it, and listening again, however soon, brings it back with no old drips and
 no second synthesizer. Nobody has yet judged the mix by ear.
 
+**The button says whether there's sound, and only Listen ends a Mute.**
+
+- Proved of the table in state/playback.stet, which the button and the synthesizer both go by:
+  nothing that the browser does can undo a Mute. Otherwise it plays just when the browser runs the
+  audio. The button says Mute while it plays, and Listen once the browser has stopped it or refused.
+- Only tested, by listening in Chromium: that the page tells that table what happens, within two
+  seconds, and obeys it, and that one press brings sound from one synthesizer, even if the audio was
+  closed. A script plays the browser's part, and no real call has been tried.
+
 ## Choices where the brief is silent
 
 - If the wheels could end in more than one trap, no single set of shares is sure to come true. The
@@ -108,6 +119,10 @@ no second synthesizer. Nobody has yet judged the mix by ear.
 - A browser may wake a hidden tab only once a minute if it's muted or very quiet. The weather then
   catches up in a jump, and each gutter's drips in that jump are heard as one. After a longer sleep,
   it makes up two minutes at most.
+- The browser gets a second and a half to start the audio, and no answer counts as a refusal. After
+  an interruption the button says Listen meanwhile. On a first Listen, or after your own Mute, it
+  says Mute at once, and goes back if it's refused.
+- A Listen that was refused still ends your Mute, so the sound comes if the browser starts it later.
 - Each visit starts on a dry, sunny morning with three birds.
 
 ## The code

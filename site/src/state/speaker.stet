@@ -6,39 +6,94 @@ import ../audio/cue { cue_for }
 import ../audio/signal { sample_rate }
 import ../audio/synth { Synth }
 import ./outdoors
+import ./playback { Playback }
 import ./preferences
 
+// A browser may refuse to start the audio just by never answering.
+const longest_start = 1.5s
+
 var audio: AudioContext? = none
-pub var is_listening = false
+var audio_changes = 0
+var state = Playback.muted
+
+pub live is_listening = @state.is_on()
 
 live cue = cue_for(outdoors.world, preferences.volume)
 
-// A browser allows sound only in answer to a click or a key, so the context is started here.
 pub fn toggle() {
-  if @audio is none and window.supports("AudioContext") {
-    @audio = AudioContext(sample_rate: sample_rate, latency_hint: :playback)
+  if not window.supports("AudioContext") { return give_up() }
+
+  @state = @state.after(:press)
+  if @state != :muted { start() }
+  follow_audio()
+}
+
+// A browser allows sound only in answer to a click or a key, so a press never waits for another.
+action start() {
+  restart if running
+
+  _ = await race(() => await resume_audio(), () => await sleep(longest_start))
+  follow_audio()
+  if @state is :playing | :muted { return }
+
+  @state = @state.after(:start_fails)
+  toasts.show(
+    "The browser is holding back the sound, as it may during a call. Press Listen to try again.",
+    kind: :error,
+  )
+}
+
+// Returns once the sound is playing or muted, or the browser has refused.
+fn resume_audio() {
+  context = match @audio {
+    some(open) if open.state != :closed => open
+    else => AudioContext(sample_rate: sample_rate, latency_hint: :playback) catch _ { return }
   }
 
-  context = @audio else return give_up()
-  @is_listening = not @is_listening
-  start_or_stop(context)
+  @audio = context
+  await context.resume() catch _ { return }
+  await until @state is :playing | :muted
 }
 
-// These have to take turns. If Chromium is told to stop while it's still starting, it stops but
-// believes that it's running, and then ignores the next start.
-action start_or_stop(context: AudioContext) {
-  queue if running
+task watch_audio {
+  restart on @audio
 
-  if @is_listening { await context.resume() } else { await context.suspend() }
+  context = @audio else return
+  context.on_statechange(_ => {
+    @audio_changes += 1
+    follow_audio()
+  })
+
+  // A hidden tab may not have been told.
+  document.on_visibilitychange(_ => follow_audio())
 }
 
+fn follow_audio() {
+  context = @audio else return
+  is_running = context.state == :running
+  @state = @state.after(if is_running { :audio_runs } else { :audio_stops })
+
+  // If Chromium is told to stop while it's still starting, it stops but believes that it's running,
+  // and then ignores the next start. So the page stops only audio that it has seen running.
+  if is_running and @state == :muted { suspend(context) }
+}
+
+action suspend(context: AudioContext) {
+  overlap if running
+
+  // This fails if the browser closes the audio first, which stops it just as well.
+  await context.suspend() catch _ {}
+}
+
+// Each silence ends the synthesizer, even one that's over before the page hears of it.
 task play {
-  run while @is_listening
+  run while @state == :playing
+  restart on @audio_changes
 
   context = @audio else return
   (first, seed) = (@cue, u32.wrap(Random.below(1 << 32)))
   var (node, synth) = await sound.keep(context, () => Synth(first, seed), Synth.fill, channels: 2)
-    else return give_up()
+    else return if context.state == :closed { follow_audio() } else { give_up() }
   node.connect(context.destination)
 
   loop {
@@ -53,5 +108,5 @@ fn give_up() {
     "This browser can’t make the sound. It needs Web Audio, on an https page.",
     kind: :error,
   )
-  @is_listening = false
+  @state = :muted
 }

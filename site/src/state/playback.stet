@@ -1,0 +1,38 @@
+// Both the reader and the browser can stop the sound, and it plays only while both allow it.
+
+// It's `starting` just after Listen has ended a Mute, and `held` while the browser has it stopped.
+pub type Playback = muted | starting | playing | held
+
+pub type Happening = press | audio_runs | audio_stops | start_fails
+
+pub table Playback.after(self, happening: Happening) -> Playback {
+  :muted    | :press       => :starting
+  :muted    | _            => :muted
+  :held     | :press       => :held
+  _         | :press       => :muted
+  _         | :audio_runs  => :playing
+  // Audio takes a moment to start, so that alone isn't a refusal.
+  :starting | :audio_stops => :starting
+  _         | _            => :held
+}
+
+// Whether the button says Mute.
+pub fn Playback.is_on(self) -> Bool { self is :starting | :playing }
+
+// A press of Mute mutes, and then nothing that the browser does can undo it.
+claim every now: Playback { (now.after(:press) == :muted) == now.is_on() }
+
+claim every happening: Happening {
+  (Playback.muted.after(happening) == :muted) == (happening != :press)
+}
+
+// It plays just when it isn't muted and the audio runs.
+claim every now: Playback {
+  every happening: Happening {
+    (now.after(happening) == :playing) == (now != :muted and happening == :audio_runs)
+  }
+}
+
+// The button says Mute while it plays, and Listen once the browser has stopped it or refused.
+claim Playback.playing.is_on() and not Playback.playing.after(:audio_stops).is_on()
+claim every now: Playback { not now.after(:start_fails).is_on() }
