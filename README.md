@@ -92,8 +92,10 @@ synthesizer makes.
 
 **The sound follows the page.** This is only tested, by measuring what the built page sends to
 Chromium's audio output. Listen starts the sound, and it follows the volume and the weather, even in
-a hidden tab. Mute stops it, and listening again, however soon, brings it back with no old drips and
-no second synthesizer. Nobody has yet judged the mix by ear.
+a hidden tab. Mute stops it. However it stops and however soon it comes back, it's that of the
+present weather, with no old drips or thunder and no second synthesizer. If the browser stops and
+restarts it before telling the page of either, the old sound plays until the page is told. Nobody
+has yet judged the mix by ear.
 
 **The button says whether there's sound, and only Listen ends a Mute.**
 

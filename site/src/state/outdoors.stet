@@ -12,21 +12,25 @@ const tick_length = 1s / ticks_per_second
 const longest_catch_up = 2m
 
 pub var world = World()
+var next_tick = Clock.monotonic() + tick_length
 
 pub live weather = @world.weather
 
 // This runs on a timer and not on frames, so that it goes on while someone reads in another tab.
-// Timers can be very late there, so the clock says how many ticks are due.
 task pass_time {
-  var due = Clock.monotonic() + tick_length
   loop {
-    await sleep(due - Clock.monotonic())
-    now = Clock.monotonic()
-    due = max(due, now - longest_catch_up)
-    while due <= now {
-      tick()
-      due += tick_length
-    }
+    await sleep(@next_tick - Clock.monotonic())
+    catch_up()
+  }
+}
+
+// Timers can be very late in a hidden tab, so the clock says how many ticks are due.
+pub fn catch_up() {
+  now = Clock.monotonic()
+  @next_tick = max(@next_tick, now - longest_catch_up)
+  while @next_tick <= now {
+    tick()
+    @next_tick += tick_length
   }
 }
 

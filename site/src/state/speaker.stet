@@ -94,6 +94,12 @@ task play {
   (first, seed) = (@cue, u32.wrap(Random.below(1 << 32)))
   var (node, synth) = await sound.keep(context, () => Synth(first, seed), Synth.fill, channels: 2)
     else return if context.state == :closed { follow_audio() } else { give_up() }
+
+  // Loading takes time, and a silent tab's ticks may be late. Starting over from the present leaves
+  // the drips and thunder of that time unheard.
+  outdoors.catch_up()
+  present = @cue
+  await synth.run((edit it) => it = Synth(present, seed))
   node.connect(context.destination)
 
   loop {
