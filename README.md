@@ -17,8 +17,8 @@ It's written in Stet, whose pages are experimental. It has only been tried in Ch
 
 - Press **Listen**. The weather goes on while you read in another tab, and **Just the view** puts
   the wheels away. The keys for Undo and Redo do nothing until the wheels are back.
-- If the browser stops the sound, as it may for a call, the button goes back to **Listen**. The sound
-  returns at one press, or when the browser restarts it. If the browser refuses, the page says so.
+- If the browser stops the sound, as it may for a call, the button goes back to **Listen**. The
+  sound returns at one press, or when the browser restarts it. If it's refused, the page says why.
 - To resize wedges, drag a wheel's pegs, or choose a paint pot and sweep round a wheel, or use the
   sliders, which also take the arrow keys. Escape takes back a stroke, and Ctrl+Z or ⌘Z undoes one.
 - **Spin now** spins early. The button at the top of a wheel skips to that weather.

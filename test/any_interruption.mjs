@@ -74,7 +74,7 @@ listeningTest("the button and the sound agree, whoever does what", async (page) 
   }
 });
 
-listeningTest("a stop that the page isn't told of shows when the tab is looked at", async (page) => {
+listeningTest("a stop that the page missed shows when the tab is looked at", async (page) => {
   await page.run(() => ((isNewsHeld = true), unasked("suspend")));
   await page.run(() => document.dispatchEvent(new Event("visibilitychange")));
   await buttonSays(page, "Listen");

@@ -19,11 +19,12 @@ pub table Playback.after(self, happening: Happening) -> Playback {
 // Whether the button says Mute.
 pub fn Playback.is_on(self) -> Bool { self is :starting | :playing }
 
-// A press of Mute mutes, and then nothing that the browser does can undo it.
-claim every now: Playback { (now.after(:press) == :muted) == now.is_on() }
-
-claim every happening: Happening {
-  (Playback.muted.after(happening) == :muted) == (happening != :press)
+// A press of Mute mutes, and a press of Listen doesn't. The browser can neither mute nor unmute.
+claim every now: Playback {
+  every happening: Happening {
+    (now.after(happening) == :muted)
+      == if happening == :press { now.is_on() } else { now == :muted }
+  }
 }
 
 // It plays just when it isn't muted and the audio runs.
@@ -34,5 +35,11 @@ claim every now: Playback {
 }
 
 // The button says Mute while it plays, and Listen once the browser has stopped it or refused.
-claim Playback.playing.is_on() and not Playback.playing.after(:audio_stops).is_on()
+claim Playback.playing.is_on() and not Playback.muted.is_on()
+claim not Playback.playing.after(:audio_stops).is_on()
 claim every now: Playback { not now.after(:start_fails).is_on() }
+
+// It then goes on saying Listen, even after a press, until the audio runs.
+claim every happening: Happening {
+  Playback.held.after(happening).is_on() == (happening == :audio_runs)
+}
