@@ -21,11 +21,19 @@ It's written in Stet, whose pages are experimental. It has only been tried in Ch
   sound returns at one press, or when the browser restarts it. If it's refused, the page says why.
 - To resize wedges, drag a wheel's pegs, or choose a paint pot and sweep round a wheel, or use the
   sliders, which also take the arrow keys. Escape takes back a stroke, and Ctrl+Z or ⌘Z undoes one.
-- **Spin now** spins early. The button at the top of a wheel skips to that weather.
-- The forecast gives each weather's long-run share, and warns of any weather, or round of weathers,
-  that the wheels can never leave. Try the climate "Two fates".
-- Your wheels, pace and volume are saved in the browser, and **Copy a link** shares the wheels.
-  A link or a ready-made climate asks before it replaces wheels of your own.
+- The slider at the foot of each card gives its weather a length, from 1 to 30 beats, and **One beat
+  is** sets the beat. A spell lasts its length times the beat, including the closing three-second
+  spin. Try the climate "Rainy afternoon".
+- A new length or beat applies to the present spell, and the time that has passed counts. A spin
+  that's then overdue starts at once, and one that's already turning finishes.
+- **Spin now** spins early. The button at the top of a wheel skips to that weather. Every spin or
+  skip begins a full spell.
+- The forecast gives each weather's long-run share of the time, how many times an hour it comes, and
+  how long it stays on average. Spells of one weather in a row are one stay. It also warns of any
+  weather, or round of weathers, that the wheels can never leave. Try the climate "Two fates".
+- Your wheels, lengths, beat and volume are saved in the browser, and **Copy a link** shares the
+  wheels and lengths. A link or a ready-made climate asks before it replaces wheels or lengths of
+  your own. Wheels that were saved or linked without lengths have every length 1.
 
 ## The rules that it keeps
 
@@ -108,8 +116,9 @@ has yet judged the mix by ear.
 
 ## Choices where the brief is silent
 
-- If the wheels could end in more than one trap, no single set of shares is sure to come true. The
-  forecast then averages the endings by their chances, and says so.
+- If the wheels could end in more than one trap, no single set of shares is sure to come true. Each
+  ending then has its own shares of the time and times an hour. The forecast averages them by the
+  endings' chances, which lengths never change, and says so.
 - Shares are exact fractions, each shown to the nearest tenth, so the figures may total from 99.8
   to 100.2. They assume that you leave the wheels to spin by themselves.
 - When a stroke ends, each weather's paint is gathered into one wedge, in a fixed order.
@@ -117,7 +126,11 @@ has yet judged the mix by ear.
 - A slide lasts until you let go of the slider or move the focus on. It's one step for Undo, and
   going back within it brings back the wedges that it squeezed out.
 - The page keeps one set of wheels, and Undo lasts until you reload or another tab changes them.
-- Skipping to a weather isn't a spin, so it ignores the odds, and can get you out of a trap.
+- A length takes effect as its slider moves, so sliding it down past the time that has gone starts
+  the spin, even if you then slide it back.
+- A link with a bad length is refused whole. A saved climate with one gives way to Changeable.
+- Skipping to a weather isn't a spin, so it ignores the odds, and can get you out of a trap. The
+  present weather's button says Now, and isn't a skip, so it doesn't start the spell again.
 - A browser may wake a hidden tab only once a minute if it's muted or very quiet. The weather then
   catches up in a jump, and each gutter's drips in that jump are heard as one. After a longer sleep,
   it makes up two minutes at most.
