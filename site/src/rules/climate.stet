@@ -1,21 +1,31 @@
-// A climate is the five wheels. This file also works out where they can lead, and where they can't.
+// A climate is the five wheels, and a length for each weather. This file also works out where the
+// wheels can lead, and where they can't.
 import ./weather { Weather }
 import ./wheel { Percent, Wheel }
 
-pub data Climate { wheels: [Wheel; 5] }
+pub const longest_length = 30
+
+// How many beats a spell of some weather lasts.
+pub type Length = Int where 1 <= it <= longest_length
+
+pub data Climate { wheels: [Wheel; 5], lengths: [Length; 5] = [1; 5] }
 
 pub fn Climate.wheel(self, weather: Weather) -> Wheel { @wheels[Int(weather)] }
 
 pub fn Climate.odds(self, from: Weather, to: Weather) -> Percent { @wheel(from).wedge(to) }
+
+pub fn Climate.length(self, weather: Weather) -> Length { @lengths[Int(weather)] }
 
 pub fn Climate.with_wheel(self, weather: Weather, wheel: Wheel) -> Climate {
   claim every other: Weather {
     result.wheel(other) == if other == weather { wheel } else { @wheel(other) }
   }
 
+  claim result.lengths == @lengths
+
   var wheels = @wheels
   wheels[Int(weather)] = wheel
-  Climate { wheels }
+  Climate { ..self, wheels }
 }
 
 // Some of the five weathers.

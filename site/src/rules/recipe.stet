@@ -1,6 +1,9 @@
 // A recipe is a climate as text, such as "50.20.20.5.5-…", with a hyphen between the wheels. It's
 // what the page saves, and what it puts in a link.
-import ./climate { Climate }
+//
+// Unless they're all 1, the lengths go in front, as in "9_2_15_1_6-50.20.20.5.5-…". At the end, a
+// link that was cut short could lose them unnoticed. With dots, "2.5" would read as two lengths.
+import ./climate { Climate, Length }
 import ./wheel { Percent, Wheel }
 
 pub table Preset | label: Str {
@@ -26,10 +29,32 @@ pub fn Preset.climate(self) -> Climate {
 }
 
 pub fn write_recipe(climate: Climate) -> Text {
-  climate.wheels.map(wheel => wheel.wedges.map(size => "{size}").join(".")).join("-")
+  wheels = climate.wheels.map(wheel => wheel.wedges.map(size => "{size}").join(".")).join("-")
+  if climate.lengths.all(length => length == 1) { return wheels }
+  lengths = climate.lengths.map(length => "{length}").join("_")
+  "{lengths}-{wheels}"
 }
 
 pub fn read_recipe(text: Str) -> Climate? {
+  if not text.has('_') { return read_wheels(text) }
+  (lengths, wheels) = text.cut('-')
+  Climate { ..try read_wheels(try wheels), lengths: try read_lengths(lengths) }
+}
+
+fn read_lengths(text: Str) -> [Length; 5]? {
+  [a, b, c, d, e] = text.split('_').list() else return none
+  [
+    try read_length(a),
+    try read_length(b),
+    try read_length(c),
+    try read_length(d),
+    try read_length(e),
+  ]
+}
+
+fn read_length(text: Str) -> Length? { Length.of(try text.to_int()) }
+
+fn read_wheels(text: Str) -> Climate? {
   [a, b, c, d, e] = text.split('-').list() else return none
   Climate {
     wheels: [

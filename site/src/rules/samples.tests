@@ -1,5 +1,5 @@
 // Ways for tests to make wheels and climates.
-import ./climate { Climate }
+import ./climate { Climate, Length }
 import ./weather { Weather }
 import ./wheel { Percent, Wheel }
 
@@ -27,7 +27,7 @@ pub fn climate_of(rows: [[Percent; 5]; 5]) -> Climate {
 
 // A sketch starts with five wheels that never leave their own weather, and resizes some wedges. So
 // a short one has many zeros and traps, which wheels that were cut at random would seldom have.
-pub data Sketch { resizes: List<(Weather, Weather, Percent)> }
+pub data Sketch { resizes: List<(Weather, Weather, Percent)>, lengths: [Length; 5] }
 
 pub fn climate_from(sketch: Sketch) -> Climate {
   var climate = climate_of([
@@ -41,5 +41,5 @@ pub fn climate_from(sketch: Sketch) -> Climate {
     climate = climate.with_wheel(from, climate.wheel(from).resized(to, size))
   }
 
-  climate
+  Climate { ..climate, lengths: sketch.lengths }
 }
