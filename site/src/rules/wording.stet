@@ -1,4 +1,4 @@
-// How the forecast is put into words.
+// How the forecast and its times are put into words.
 import ./climate { Climate, Group }
 import ./forecast { Forecast }
 import ./weather { Weather }
@@ -16,6 +16,15 @@ pub fn percent_text(part: Int, whole: Int) -> Text {
 
 expect percent_text(2, 3) == "66.7%" and percent_text(1, 3) == "33.3%"
 expect percent_text(1, 9999) == "<0.1%" and percent_text(9998, 9999) == ">99.9%"
+
+pub fn time_text(seconds: Int) -> Text {
+  last = (seconds % 60).zero_pad(2)
+  if seconds < 3600 { return "{seconds / 60}:{last}" }
+  "{seconds / 3600}:{(seconds / 60 % 60).zero_pad(2)}:{last}"
+}
+
+expect time_text(0) == "0:00" and time_text(320) == "5:20" and time_text(3599) == "59:59"
+expect time_text(3600) == "1:00:00" and time_text(900_000) == "250:00:00"
 
 pub fn trap_warning(trap: Group) -> Text {
   names = trap.members().map(weather => Text(weather.name))

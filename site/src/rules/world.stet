@@ -1,6 +1,6 @@
 // The world runs on ticks. Each spell of weather ends with a spin of its wheel, which picks the
 // next.
-import ./climate { Climate }
+import ./climate { Climate, Length }
 import ./weather { Weather }
 import ./wheel { Slot, Wheel }
 import ./yard { Yard, ticks_per_second }
@@ -11,12 +11,17 @@ const spin_ticks = spin_seconds * ticks_per_second
 const remembered_spells = 12
 const thunder_gap = 3 * ticks_per_second
 
-// Every spell is as long as every other, so a share of the spins is also a share of the time.
-pub table Pace | label: Str   | spell_seconds: Int {
+// How long one beat is.
+pub table Pace | label: Str   | beat_seconds: Int {
   brisk        | "8 seconds"  | 8
   gentle       | "20 seconds" | 20
   slow         | "1 minute"   | 60
   unhurried    | "5 minutes"  | 300
+}
+
+// A whole spell of this weather, including the spin that ends it.
+pub fn spell_seconds(climate: Climate, pace: Pace, weather: Weather) -> Int {
+  climate.length(weather) * pace.beat_seconds
 }
 
 // A spin knows where it will stop, but not what will be there, since the wheel may be repainted as
@@ -54,7 +59,8 @@ pub fn World.tick(edit self, climate: Climate, pace: Pace, luck: Slot) {
     or climate.odds(old @weather, @weather) > 0
 
   // A spin starts on time, at the slot that luck gives, and keeps that slot as it turns.
-  spec is_due = old @age + 1 + spin_ticks >= pace.spell_seconds * ticks_per_second
+  spec is_due =
+    old @age + 1 + spin_ticks >= climate.length(old @weather) * pace.beat_seconds * ticks_per_second
   claim @spin == match old @spin {
     none if is_due => some(Spin { slot: luck, ticks_left: spin_ticks })
     some(spin) if spin.ticks_left > 1 => Spin { ..spin, ticks_left: spin.ticks_left - 1 }
@@ -82,7 +88,7 @@ pub fn World.tick(edit self, climate: Climate, pace: Pace, luck: Slot) {
   match @spin {
     some(spin) if spin.ticks_left > 1 => @spin = Spin { ..spin, ticks_left: spin.ticks_left - 1 }
     some(spin) => @land(climate.wheel(@weather), spin.slot)
-    none => if @seconds_until_spin(pace) == 0 { @start_spin(luck) }
+    none => if @seconds_until_spin(climate, pace) == 0 { @start_spin(luck) }
   }
 }
 
@@ -93,8 +99,8 @@ fn ticked(before: Yard, weather: Weather) -> Yard {
   yard
 }
 
-pub fn World.seconds_until_spin(self, pace: Pace) -> Int {
-  max(pace.spell_seconds - spin_seconds - @age / ticks_per_second, 0)
+pub fn World.seconds_until_spin(self, climate: Climate, pace: Pace) -> Int {
+  max(spell_seconds(climate, pace, @weather) - spin_seconds - @age / ticks_per_second, 0)
 }
 
 pub fn World.start_spin(edit self, slot: Slot) {
@@ -121,14 +127,20 @@ pub fn World.begin_spell(edit self, weather: Weather) {
   @landing = none
 }
 
-// A spell that's left alone lasts just as long as the pace says, whatever the weather, the luck and
-// the wheels are at each tick.
-pub fn spell_keeps_the_pace(start: World, pace: Pace, ticks: [(Climate, Slot)]) -> Bool {
+// A spell that's left alone lasts exactly its weather's length times the beat, whatever the luck,
+// the wheels and the other weathers' lengths are at each tick.
+pub fn spell_keeps_the_pace(
+  start: World,
+  beats: Length,
+  pace: Pace,
+  ticks: [(Climate, Slot)],
+) -> Bool {
   proved require start.age == 0 and start.spin is none
-  proved require ticks.size <= pace.spell_seconds * ticks_per_second
+  proved require every tick in ticks { tick.0.length(start.weather) == beats }
+  proved require ticks.size <= beats * pace.beat_seconds * ticks_per_second
   claim result
 
-  length = pace.spell_seconds * ticks_per_second
+  length = beats * pace.beat_seconds * ticks_per_second
   var world = copy start
   for at, (climate, luck) in ticks {
     invariant if at < length {

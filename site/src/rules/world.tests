@@ -18,6 +18,31 @@ test "a spell lasts as long as the pace says, and ends with a spin" {
   expect world.spin is none and world.weather == :drizzle and world.past == [:sun]
 }
 
+fn even_climate_with(lengths: [Length; 5]) -> Climate { Climate { ..even_climate(), lengths } }
+
+test "every spell lasts its weather's length times the beat, even if it repeats" (
+  lengths: [Length; 5],
+  slots: [Slot; 3],
+) {
+  climate = even_climate_with(lengths)
+  var world = World()
+  for spells, slot in slots {
+    world.run(climate, 40 * lengths[Int(world.weather)] - 16, slot)
+    expect world.spin is none
+    world.run(climate, 15, slot)
+    expect world.spin?.ticks_left == 1 and world.past.size == spells
+    world.run(climate, 1, slot)
+    expect world.age == 0 and world.weather == Weather.all[slot / 20]
+  }
+}
+
+test "a push cuts a long spell short" {
+  var world = World()
+  world.start_spin(50)
+  world.run(even_climate_with([30; 5]), 15, 0)
+  expect world.weather == :drizzle and world.age == 0
+}
+
 test "a wedge that's painted out while the wheel turns isn't chosen" {
   var world = World()
   world.start_spin(50)

@@ -2,6 +2,7 @@
 import ../rules/rim { Rim }
 import ../rules/weather { Weather }
 import ../rules/wheel { Slot, Wheel }
+import ../rules/wording { time_text }
 import ../rules/world { Landing, World }
 import ../rules/yard { ticks_per_second }
 import ../state/outdoors
@@ -20,8 +21,8 @@ live fresh_landing: Landing? = if outdoors.world.spin is none
 fn caption() -> Text {
   if outdoors.world.spin is not none { return "Spinning…" }
   if @fresh_landing is not none { return "It lands on {outdoors.weather.name}" }
-  seconds = outdoors.world.seconds_until_spin(preferences.pace)
-  "{outdoors.weather.label} · spins in {seconds / 60}:{(seconds % 60).zero_pad(2)}"
+  seconds = outdoors.world.seconds_until_spin(workshop.climate, preferences.pace)
+  "{outdoors.weather.label} · spins in {time_text(seconds)}"
 }
 
 // Three whole turns, less what it takes to leave the middle of the slot under the pointer.

@@ -1,5 +1,5 @@
 import test_tabs { BrowserTab, css, open_tab, wait }
-import ../reading { current_wheel, wheel }
+import ../reading { current_wheel, open_with, wheel }
 
 with test_tabs
 
@@ -74,4 +74,16 @@ test "a spin goes by the wheel on show, even before its stroke has ended" {
   tab.press_in("Spin now", "enter")
   wait(4s)
   expect current_wheel(tab) == "After snow"
+}
+
+test "the countdown follows the length and the beat, and shows hours" {
+  tab = open_with("30_2_1_1_1-{["20.20.20.20.20"; 5].join("-")}")
+  expect words(tab) == "Sun · spins in 9:57"
+  tab.type("One beat is", "5 minutes")
+  wait(10_100ms)
+  expect words(tab) == "Sun · spins in 2:29:47"
+  tab.click("Skip to wind")
+  expect words(tab) == "Wind · spins in 9:57"
+  tab.click("Skip to sun")
+  expect words(tab) == "Sun · spins in 2:29:57"
 }

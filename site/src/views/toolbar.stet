@@ -12,7 +12,7 @@ pub view Toolbar() {
     <div class="settings">
       <ClimatePicker/>
       <label>
-        "Spin every"
+        "One beat is"
         <select value={preferences.pace} on.change={preferences.set_pace(value)}>
           for pace in Pace.all { <option value={pace.name}>{pace.label}</option> }
         </select>

@@ -6,7 +6,7 @@ with test_tabs
 test "a climate and a pace can be chosen, and are remembered" {
   tab = open_tab("/")
   tab.type("Climate", "Clockwork")
-  tab.type("Spin every", "8 seconds")
+  tab.type("One beat is", "8 seconds")
   tab.reload()
   wait(100ms)
   for name in ["wind", "drizzle", "storm", "snow", "sun"] {
@@ -21,7 +21,7 @@ test "a spell lasts as long as its pace's label says" {
     each(("8 seconds", 8s), ("20 seconds", 20s), ("1 minute", 1m), ("5 minutes", 5m))
   tab = open_tab("/")
   tab.type("Climate", "Clockwork")
-  tab.type("Spin every", label)
+  tab.type("One beat is", label)
   wait(length - 100ms)
   expect current_wheel(tab) == "After sun"
   wait(200ms)
