@@ -1,5 +1,5 @@
 import test_tabs { css, open_tab, wait }
-import ./reading { current_wheel, odds_after }
+import ./reading { current_wheel, lengths, odds_after }
 
 with test_tabs
 
@@ -54,6 +54,19 @@ test "no key changes the wheels or their history while they're put away" {
   expect odds_after(tab, :wind) == "84 3 5 5 3"
   for _ in 0..2 { tab.click("Undo") }
   expect tab.value("Climate") == "changeable"
+}
+
+test "no key changes a length while the wheels are put away" {
+  tab = open_tab("/")
+  tab.type("Length of sun", "6")
+  tab.type("Length of wind", "9")
+  tab.press("ctrl+z")
+  tab.click("Just the view")
+  for keys in ["ctrl+z", "ctrl+shift+z", "ctrl+shift+z", "right", "end"] { tab.press(keys) }
+  tab.click("Back to the wheels")
+  expect lengths(tab) == "6 1 1 1 1"
+  tab.press("ctrl+shift+z")
+  expect lengths(tab) == "6 9 1 1 1"
 }
 
 test "the page fits a phone and a tablet" {

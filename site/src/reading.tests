@@ -15,6 +15,16 @@ pub fn odds_after(tab: BrowserTab, weather: Weather) -> Text {
   tab.texts(css("#after-{weather.name} .slider b")).join(" ")
 }
 
+// The five cards' lengths, such as "6 1 1 1 1".
+pub fn lengths(tab: BrowserTab) -> Text {
+  Weather.all.map(weather => tab.value("Length of {weather.name}")).join(" ")
+}
+
+// The lengths are written as `lengths` gives them.
+pub fn set_lengths(tab: BrowserTab, chosen: Str) {
+  for i, length in chosen.words().list() { tab.type("Length of {Weather.all[i].name}", length) }
+}
+
 pub fn wheel(weather: Weather) -> Text { css("#after-{weather.name} .wheel") }
 
 // The heading of the wheel that's marked as the current weather's.

@@ -28,6 +28,18 @@ pub fn Climate.with_wheel(self, weather: Weather, wheel: Wheel) -> Climate {
   Climate { ..self, wheels }
 }
 
+pub fn Climate.with_length(self, weather: Weather, length: Length) -> Climate {
+  claim every other: Weather {
+    result.length(other) == if other == weather { length } else { @length(other) }
+  }
+
+  claim result.wheels == @wheels
+
+  var lengths = @lengths
+  lengths[Int(weather)] = length
+  Climate { ..self, lengths }
+}
+
 // Some of the five weathers.
 pub data Group { flags: [Bool; 5] }
 

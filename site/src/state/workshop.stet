@@ -2,7 +2,7 @@
 import storage
 import extra/undo
 import widgets/dialog
-import ../rules/climate { Climate }
+import ../rules/climate { Climate, Length }
 import ../rules/recipe { Preset, read_recipe, write_recipe }
 import ../rules/rim { Rim }
 import ../rules/stroke { Stroke }
@@ -20,6 +20,7 @@ live saved_recipe = storage.slot("wheels", Text(), on.outside_change: forget_his
 live saved = read_recipe(@saved_recipe.value) else Preset.changeable.climate()
 
 var slide: Slide? = none
+var length_slide: Weather? = none
 var drag: Drag? = none
 pub var brush: Weather? = none
 pub var history = undo.History<Climate>.new()
@@ -44,6 +45,7 @@ fn save(next: Climate) { @saved_recipe.set(write_recipe(next)) }
 
 fn end_gestures() {
   @slide = none
+  @length_slide = none
   @drag = none
 }
 
@@ -104,6 +106,19 @@ pub fn resize(from: Weather, to: Weather, size: Percent) {
 // A slider may lose the focus just after the next one's slide has begun, so it ends only its own.
 pub fn end_slide(from: Weather, to: Weather) {
   if @slide is some(slide) and slide.from == from and slide.to == to { @slide = none }
+}
+
+// As with a wedge, only the first move of a slide makes a step for Undo.
+pub fn set_length(weather: Weather, length: Length) {
+  next = @saved.with_length(weather, length)
+  if next == @saved { return }
+  if @length_slide == weather { return save(next) }
+  set_climate(next)
+  @length_slide = weather
+}
+
+pub fn end_length_slide(weather: Weather) {
+  if @length_slide == weather { @length_slide = none }
 }
 
 pub fn choose_brush(chosen: Weather?) { @brush = chosen }

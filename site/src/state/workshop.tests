@@ -1,6 +1,6 @@
 import random
 import test_tabs { BrowserTab, css, open_tab }
-import ../reading { odds_after, wheel }
+import ../reading { lengths, odds_after, wheel }
 
 with test_tabs
 
@@ -60,6 +60,50 @@ test "Undo in the middle of a stroke takes back just the stroke" {
   tab.press("ctrl+z")
   tab.pointer_up()
   expect odds_after(tab, :sun) == "40 18 30 5 7" and odds_after(tab, :wind) == "84 3 5 5 3"
+}
+
+test "each slide of a length is one step for Undo, by pointer or by keys" {
+  tab = open_tab("/")
+  drag_slider(tab, "Length of sun", [0.3, 0.6, 0.99])
+  drag_slider(tab, "Length of sun", [0.9, 0.5, -0.1])
+  for _ in 0..3 { tab.press_in("Length of sun", "right") }
+  tab.press("tab")
+  for _ in 0..2 { tab.press_in("Length of sun", "right") }
+  tab.type("Sun after sun", "100")
+  for _ in 0..2 { tab.press_in("Length of wind", "right") }
+  expect lengths(tab) == "6 3 1 1 1"
+
+  tab.press("ctrl+z")
+  expect lengths(tab) == "6 1 1 1 1" and odds_after(tab, :sun) == "100 0 0 0 0"
+  for sun in [6, 4, 1, 30, 1] {
+    tab.press("ctrl+z")
+    expect lengths(tab) == "{sun} 1 1 1 1" and odds_after(tab, :sun) == "40 18 30 5 7"
+  }
+
+  expect tab.is_disabled("Undo")
+  tab.click("Redo")
+  expect lengths(tab) == "30 1 1 1 1"
+}
+
+test "a length that's changed again after Undo makes a new step" {
+  tab = open_tab("/")
+  tab.type("Length of sun", "6")
+  tab.press("ctrl+z")
+  tab.type("Length of sun", "9")
+  expect tab.is_disabled("Redo")
+  tab.press("ctrl+z")
+  expect lengths(tab) == "1 1 1 1 1"
+}
+
+test "another tab's lengths aren't lost to this one's Undo or slider" {
+  (tab, other) = (open_tab("/"), open_tab("/"))
+  tab.type("Length of sun", "6")
+  other.type("Length of snow", "9")
+  expect tab.is_disabled("Undo")
+  tab.type("Length of sun", "7")
+  expect lengths(other) == "7 1 1 1 9"
+  tab.click("Undo")
+  expect lengths(other) == "6 1 1 1 9"
 }
 
 type Gesture = slider_drag | arrow_keys | stroke | regretted_stroke

@@ -2,7 +2,7 @@
   display: grid;
   align-content: start;
   gap: 0.25rem;
-  padding: 0.6rem 0.7rem 0.7rem;
+  padding: 0.6rem 0.7rem 0.3rem;
   border: 1px solid var(--line);
   border-radius: 1rem;
   background: var(--panel);
@@ -33,11 +33,23 @@ h2 { margin: 0; font-size: 1.05rem; font-family: var(--font-heading); white-spac
   font-size: 0.78rem;
 }
 
-.slider b { text-align: end; font-variant-numeric: tabular-nums; }
+.length {
+  grid-column: 1 / -1;
+  display: grid;
+  grid-template-columns: 1fr auto;
+  padding-top: 0.35rem;
+  border-top: 1px solid var(--line);
+  font-size: 0.78rem;
+  line-height: 1.2;
+}
+
+.length input { grid-column: 1 / -1; }
+
+b { text-align: end; font-variant-numeric: tabular-nums; }
 .slider.zero { color: var(--faint); }
 
-/* The look's sliders are all one color, and these each take their wedge's. */
-.slider input {
+/* The look's sliders are all one color, and these each take their weather's. */
+input {
   width: 100%;
   height: 1.5rem;
   min-height: 0;
@@ -53,5 +65,5 @@ input::-moz-range-thumb { width: 12px; height: 12px; border: 0; background: var(
 @media (max-width: 74.99rem) {
   .wheel-card { grid-template-columns: 1fr 1.15fr; align-items: center; column-gap: 0.5rem; }
   header { grid-column: 1 / -1; }
-  .slider input { height: 1.9rem; }
+  input { height: 1.9rem; }
 }

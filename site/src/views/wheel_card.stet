@@ -1,8 +1,12 @@
-// One weather's wheel, with a slider for each of its wedges.
+// One weather's wheel, with a slider for each of its wedges and one for its length.
 import icons { Icon }
 import math { tau }
+import ../rules/climate { longest_length }
 import ../rules/weather { Weather }
+import ../rules/wording { time_text }
+import ../rules/world { spell_seconds }
 import ../state/outdoors
+import ../state/preferences
 import ../state/workshop
 import ./face { Face, Hub }
 
@@ -27,6 +31,7 @@ pub view WheelCard(weather: Weather) {
     <div class="sliders">
       for next in Weather.all { <WedgeSlider from={weather} to={next}/> }
     </div>
+    <LengthSlider weather={weather}/>
   </section>
 }
 
@@ -85,5 +90,29 @@ view WedgeSlider(from: Weather, to: Weather) {
       on.blur={workshop.end_slide(from, to)}
     />
     <b>{@size}</b>
+  </div>
+}
+
+view LengthSlider(weather: Weather) {
+  live length = workshop.climate.length(weather)
+  live beats = @length.with_noun("beat", "beats")
+  live time = time_text(spell_seconds(workshop.climate, preferences.pace, weather))
+
+  <div class="length">
+    <span>"Lasts {@beats}"</span>
+    <b>{@time}</b>
+    <input
+      type="range"
+      min="1"
+      max={longest_length}
+      aria-label="Length of {weather.name}"
+      aria-valuetext="{@beats}, {@time}"
+      style.--filled="{100 * (@length - 1) / (longest_length - 1)}%"
+      value={@length}
+      on.input={workshop.set_length(weather, value)}
+      on.pointerup={workshop.end_length_slide(weather)}
+      on.pointercancel={workshop.end_length_slide(weather)}
+      on.blur={workshop.end_length_slide(weather)}
+    />
   </div>
 }
