@@ -88,7 +88,7 @@ pub fn World.tick(edit self, climate: Climate, pace: Pace, luck: Slot) {
   match @spin {
     some(spin) if spin.ticks_left > 1 => @spin = Spin { ..spin, ticks_left: spin.ticks_left - 1 }
     some(spin) => @land(climate.wheel(@weather), spin.slot)
-    none => if @seconds_until_spin(climate, pace) == 0 { @start_spin(luck) }
+    none => @spin_if_due(climate, pace, luck)
   }
 }
 
@@ -101,6 +101,19 @@ fn ticked(before: Yard, weather: Weather) -> Yard {
 
 pub fn World.seconds_until_spin(self, climate: Climate, pace: Pace) -> Int {
   max(spell_seconds(climate, pace, @weather) - spin_seconds - @age / ticks_per_second, 0)
+}
+
+pub fn World.spin_if_due(edit self, climate: Climate, pace: Pace, slot: Slot) {
+  // The time that has passed counts, and a spin that's already turning is left as it is.
+  spec is_due =
+    old @age + spin_ticks >= climate.length(old @weather) * pace.beat_seconds * ticks_per_second
+  claim @weather == old @weather and @age == old @age
+  claim @spin == match old @spin {
+    none if is_due => some(Spin { slot, ticks_left: spin_ticks })
+    else => old @spin
+  }
+
+  if @seconds_until_spin(climate, pace) == 0 { @start_spin(slot) }
 }
 
 pub fn World.start_spin(edit self, slot: Slot) {

@@ -41,6 +41,22 @@ fn tick() {
   @world.tick(workshop.climate, preferences.pace, Random.below(100))
 }
 
+// A shorter length or beat can make the spin overdue, and it then doesn't wait for the next tick.
+task spin_when_overdue {
+  run while @world.spin is none
+    and @world.seconds_until_spin(workshop.climate, preferences.pace) == 0
+
+  spin_if_due()
+}
+
+fn spin_if_due() {
+  claim before World.spin_if_due(_, _, _, slot) {
+    last Random.below(100) returned drawn and slot == drawn
+  }
+
+  @world.spin_if_due(workshop.climate, preferences.pace, Random.below(100))
+}
+
 pub fn spin_now() {
   claim before World.start_spin(_, slot) { last Random.below(100) returned drawn and slot == drawn }
   claim identical(@world.yard, old @world.yard)

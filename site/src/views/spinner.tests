@@ -1,5 +1,5 @@
 import test_tabs { BrowserTab, css, open_tab, wait }
-import ../reading { current_wheel, open_with, wheel }
+import ../reading { current_wheel, open_with, set_lengths, wheel }
 
 with test_tabs
 
@@ -86,4 +86,62 @@ test "the countdown follows the length and the beat, and shows hours" {
   expect words(tab) == "Wind · spins in 9:57"
   tab.click("Skip to sun")
   expect words(tab) == "Sun · spins in 2:29:57"
+}
+
+test "each weather begins when the lengths before it have run out" {
+  tab = open_tab("/")
+  tab.type("Climate", "Clockwork")
+  tab.type("One beat is", "8 seconds")
+  set_lengths(tab, "1 2 3 1 3")
+  tab.click("Skip to wind")
+  var passed = 0s
+  for (name, begins) in [
+    ("drizzle", 16s),
+    ("storm", 40s),
+    ("snow", 48s),
+    ("sun", 72s),
+    ("wind", 80s),
+  ] {
+    wait(begins - 100ms - passed)
+    expect current_wheel(tab) != "After {name}"
+    wait(100ms)
+    expect current_wheel(tab) == "After {name}"
+    passed = begins
+  }
+}
+
+test "a new length applies to the present spell, but not to a spin that's turning" {
+  tab = open_tab("/")
+  tab.type("Climate", "Clockwork")
+  tab.type("Length of wind", "3")
+  tab.click("Skip to wind")
+  wait(30s)
+  expect words(tab) == "Wind · spins in 0:27"
+  tab.type("Length of wind", "2")
+  expect words(tab) == "Wind · spins in 0:07"
+  tab.type("Length of wind", "1")
+  expect words(tab) == "Spinning…"
+  tab.type("Length of wind", "30")
+  wait(2900ms)
+  expect words(tab) == "Spinning…" and current_wheel(tab) == "After wind"
+  wait(100ms)
+  expect current_wheel(tab) == "After drizzle"
+}
+
+test "whatever makes the spin overdue starts it at once" {
+  (tab, other) = (open_tab("/"), open_tab("/"))
+  tab.type("Length of sun", "2")
+  wait(18s)
+  expect words(tab) == "Sun · spins in 0:19"
+  match each("beat", "undo", "climate", "other tab") {
+    "beat" => tab.type("One beat is", "8 seconds")
+    "undo" => tab.click("Undo")
+    "climate" => {
+      tab.type("Climate", "Clockwork")
+      tab.click("Replace them")
+    }
+    else => other.type("Length of sun", "1")
+  }
+
+  expect words(tab) == "Spinning…"
 }
