@@ -1,4 +1,5 @@
-// Each weather's long-run share of the time, as an exact fraction.
+// Each weather's long-run share of the spells, as an exact fraction. timing.stet goes on from there
+// to its share of the time.
 //
 // This uses the Markov chain tree theorem (Leighton and Rivest, 1983). Draw an arrow from each
 // weather to another, or leave it as a root. If no arrows go round in a circle, that's a forest,
@@ -39,7 +40,8 @@ pub fn Forecast.new(climate: Climate, start: Weather) -> Forecast {
   claim result.is_steady(climate)
   claim are_long_run_shares(climate, start, result.parts)
 
-  (parts, spins) = weigh_forests(climate, start)
+  forests = weigh_forests(climate)
+  (parts, spins) = (forests.parts[Int(start)], forests.spins[Int(start)])
   forecast = Forecast { parts }
   if not forecast.is_steady(climate) { panic("the forecast doesn't fit the wheels") }
   if not forecast.follows_from(climate, start, spins) {
@@ -50,36 +52,44 @@ pub fn Forecast.new(climate: Climate, start: Weather) -> Forecast {
   forecast
 }
 
-// The weight that leads from the start to each weather, in the forests with the fewest roots, and
-// in those with one more.
-fn weigh_forests(climate: Climate, start: Weather) -> ([Size; 5], [Size; 5]) {
-  claim result.0.sum() > 0
-  claim every weather: Weather {
-    climate.reach(start).has(weather) or result.0[Int(weather)] == 0
-  }
+// The weight that leads from each start to each weather. `parts` has that of the forests with the
+// fewest roots, and `spins` of those with one more.
+pub data Forests { parts: [[Size; 5]; 5], spins: [[Size; 5]; 5] }
 
-  // The forests' weights, by their number of roots and by where they lead. With five roots there
-  // are no arrows, and the weather stays as it starts.
-  var fewest_roots = 5, weights: [[Size; 5]; 7] = [[0; 5]; 7]
-  weights[5][Int(start)] = 1
+pub fn weigh_forests(climate: Climate) -> Forests {
+  claim every start: Weather { result.parts[Int(start)].sum() > 0 }
+  claim keeps_within_reach(climate, result.parts)
+
+  // The forests' weights, by their number of roots and by where they lead from and to. With five
+  // roots there are no arrows, and the weather stays as it starts.
+  var fewest_roots = 5, weights: [[[Size; 5]; 5]; 7] = [[[0; 5]; 5]; 7]
+  for start in 0..5 { weights[5][start][start] = 1 }
 
   for number in 0..ways_to_draw_arrows {
-    invariant 1 <= fewest_roots <= 5 and weights[fewest_roots].sum() > 0
-    invariant every row in weights {
-      every weather: Weather { climate.reach(start).has(weather) or row[Int(weather)] == 0 }
-    }
+    invariant 1 <= fewest_roots <= 5
+    invariant every start: Weather { weights[fewest_roots][Int(start)].sum() > 0 }
+    invariant every rows in weights { keeps_within_reach(climate, rows) }
 
     arrows = Arrows.numbered(number)
     roots = arrows.root_count()
     if roots is 0 | 5 or roots > fewest_roots + 1 { continue }
     weight = arrows.weight(climate)
     if weight == 0 or not arrows.is_forest() { continue }
-    prove climate.reach(start).has(arrows.end_from(start))
     fewest_roots = min(fewest_roots, roots)
-    weights[roots][Int(arrows.end_from(start))] += weight
+    for start in Weather.all {
+      weights[roots][Int(start)][Int(arrows.end_from(start))] += weight
+    }
   }
 
-  (weights[fewest_roots], weights[fewest_roots + 1])
+  Forests { parts: weights[fewest_roots], spins: weights[fewest_roots + 1] }
+}
+
+spec fn keeps_within_reach(climate: Climate, weights: [[Size; 5]; 5]) -> Bool {
+  every start: Weather {
+    every weather: Weather {
+      climate.reach(start).has(weather) or weights[Int(start)][Int(weather)] == 0
+    }
+  }
 }
 
 // Whether one more spin would leave every share as it is.

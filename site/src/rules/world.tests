@@ -1,6 +1,6 @@
 import random
-import ./forecast { Forecast }
 import ./samples { climate_of, wheel_of }
+import ./timing { shares_of_time }
 
 fn even_climate() -> Climate { climate_of([[20; 5]; 5]) }
 
@@ -70,13 +70,14 @@ test "only a storm thunders" {
 }
 
 test "a long day spends its time as the forecast says" {
-  climate = climate_of([
+  wheels = climate_of([
     [60, 30, 10, 0, 0],
     [10, 20, 40, 30, 0],
     [50, 0, 30, 20, 0],
     [0, 10, 80, 10, 0],
     [20; 5],
   ])
+  climate = each(wheels, Climate { ..wheels, lengths: [1, 2, 4, 1, 30] })
   ticks = 400_000
   var world = World(), rng = random.new(1), spent = [0; 5]
   for _ in 0..ticks {
@@ -84,10 +85,8 @@ test "a long day spends its time as the forecast says" {
     spent[Int(world.weather)] += 1
   }
 
-  forecast = Forecast(climate, :sun)
-  for weather in Weather.all {
-    share = F64(forecast.part(weather)) / F64(forecast.whole())
-    expect (F64(spent[Int(weather)]) / F64(ticks)).is_near(share, 0.02)
+  for i, share in shares_of_time(climate, :sun) {
+    expect (F64(spent[i]) / F64(ticks)).is_near(F64(share.part) / F64(share.whole), 0.02)
   }
 
   expect spent[Int(Weather.snow)] == 0 and world.past.size == 12

@@ -1,5 +1,6 @@
 import icons { Icon }
 import ../rules/forecast { Forecast }
+import ../rules/timing { Share, shares_of_time }
 import ../rules/weather { Weather }
 import ../rules/wording { absence, percent_text, trap_outlook, trap_warning }
 import ../state/outdoors
@@ -7,6 +8,7 @@ import ../state/workshop
 import ./symbols { WeatherIcon }
 
 live forecast = Forecast(workshop.climate, outdoors.weather)
+live time_shares = shares_of_time(workshop.climate, outdoors.weather)
 live traps = workshop.climate.traps()
 live endings = @traps.count(trap => @forecast.part_in(trap) > 0)
 
@@ -18,7 +20,9 @@ pub view ForecastPanel() {
       if @endings > 1 { ", averaged over {@endings} possible endings" }
     </p>
     <ul>
-      for weather in Weather.all { <Share weather={weather}/> }
+      for weather in Weather.all {
+        <ShareRow weather={weather} share={@time_shares[Int(weather)]}/>
+      }
     </ul>
     <div class="warnings" role="status">
       for i, trap in @traps key i {
@@ -36,20 +40,19 @@ pub view ForecastPanel() {
   </section>
 }
 
-view Share(weather: Weather) {
-  live part = @forecast.part(weather)
-  live percent = 100.0 * F64(@part) / F64(@forecast.whole())
+view ShareRow(weather: Weather, share: Share) {
+  live percent = 100.0 * F64(share.part) / F64(share.whole)
 
   <li data-weather={weather.name}>
     <span class="symbol"><WeatherIcon weather={weather}/></span>
     <div>{weather.label}</div>
-    if @part == 0 {
+    if share.part == 0 {
       <div class="absence">{absence(workshop.climate, outdoors.weather, weather)}</div>
     } else {
       <svg class="bar" aria-hidden="true">
         <rect width="{@percent.round_to(1)}%" height="100%"/>
       </svg>
     }
-    <div class="figure">{percent_text(@part, @forecast.whole())}</div>
+    <div class="figure">{percent_text(share.part, share.whole)}</div>
   </li>
 }

@@ -1,9 +1,11 @@
 import test_tabs { BrowserTab, css, open_tab }
-import ../reading { open_with }
+import ../reading { open_with, set_lengths }
 
 with test_tabs
 
 fn shares(tab: BrowserTab) -> List<Text> { tab.texts(css(".forecast li")) }
+
+fn percents(tab: BrowserTab) -> Text { tab.texts(css(".forecast .figure")).join(" ") }
 
 fn warnings(tab: BrowserTab) -> List<Text> { tab.texts(css(".warnings p")) }
 
@@ -65,4 +67,28 @@ test "a weather that no wheel leads to isn't said to come round again" {
   expect warnings(tab) == [
     "The wheels can never leave the round of sun, wind, drizzle and storm. Sooner or later they’ll end there.",
   ]
+}
+
+test "the shares follow the lengths at once, and not the beat" {
+  tab = open_tab("/")
+  expect percents(tab) == "32.6% 14.5% 29.1% 13.0% 10.8%"
+  tab.type("One beat is", "5 minutes")
+  expect percents(tab) == "32.6% 14.5% 29.1% 13.0% 10.8%"
+  tab.type("Length of sun", "6")
+  expect percents(tab) == "74.4% 5.5% 11.1% 5.0% 4.1%"
+  expect tab.attribute(css(".forecast [data-weather=sun] rect"), "width") == "74.4%"
+  tab.reload()
+  expect percents(tab) == "74.4% 5.5% 11.1% 5.0% 4.1%"
+}
+
+test "lengths change the shares within an ending, but not its chance or the warnings" {
+  tab = open_tab("/")
+  tab.type("Climate", "Two fates")
+  before = warnings(tab)
+  set_lengths(tab, "30 1 4 1 30")
+  expect percents(tab) == "0% 0% 66.7% 8.3% 25.0%"
+  expect warnings(tab) == before and before[0].ends_with("75.0%.") and before[1].ends_with("25.0%.")
+  tab.click("Skip to drizzle")
+  expect percents(tab) == "0% 0% 88.9% 11.1% 0%"
+  expect shares(tab)[4] == "Snow can’t be reached 0%"
 }

@@ -1,0 +1,70 @@
+import ./forecast { Forecast }
+import ./samples { Sketch, climate_from, climate_of }
+
+fn fractions(climate: Climate, start: Weather) -> List<F64> {
+  shares_of_time(climate, start).map(share => F64(share.part) / F64(share.whole))
+}
+
+test "each ending keeps its chance, and shares out its own time" {
+  fork = climate_of([
+    [0, 0, 75, 0, 25],
+    [0, 100, 0, 0, 0],
+    [0, 0, 0, 100, 0],
+    [0, 0, 100, 0, 0],
+    [0, 0, 0, 0, 100],
+  ])
+  expect fractions(Climate { ..fork, lengths: [7, 9, 2, 1, 30] }, :sun)
+    == [0.0, 0.0, 0.5, 0.25, 0.25]
+}
+
+test "with every length 1, the shares of the time are those of the spells" (
+  sketch: Sketch,
+  start: Weather,
+) {
+  climate = Climate { ..climate_from(sketch), lengths: [1; 5] }
+  forecast = Forecast(climate, start)
+  expect shares_of_time(climate, start)
+    == Weather.all.map(weather => Share { part: forecast.part(weather), whole: forecast.whole() })
+}
+
+test "wheels with the largest weights have room for the longest lengths" {
+  climate = climate_of([
+    [0, 25, 25, 25, 25],
+    [25, 0, 25, 25, 25],
+    [25, 25, 0, 25, 25],
+    [25, 25, 25, 0, 25],
+    [25, 25, 25, 25, 0],
+  ])
+  expect fractions(Climate { ..climate, lengths: [30; 5] }, :sun) == [0.2; 5]
+}
+
+// The chances of each weather after 2^60 turns, each of which ends the spell with a chance of one
+// in twice its length. So on average a spell lasts in proportion to its length, and no cycle stays
+// in step.
+fn chances_after_ages(climate: Climate, start: Weather) -> List<F64> {
+  var chances = Weather.all.map(from => {
+    ending = 0.5 / F64(climate.length(from))
+    Weather.all.map(
+      to => ending * F64(climate.odds(from, to)) / 100.0
+        + (if from == to { 1.0 - ending } else { 0.0 })
+    )
+  })
+
+  for _ in 0..60 {
+    chances = chances.map(row => {
+      doubled = List.filled_by(5, to => List.filled_by(5, via => row[via] * chances[via][to]).sum())
+      doubled.map(chance => chance / doubled.sum())
+    })
+  }
+
+  chances[Int(start)]
+}
+
+test "the shares of the time match a slow model that waits for ages" (
+  sketch: Sketch,
+  start: Weather,
+) {
+  climate = climate_from(sketch)
+  expected = chances_after_ages(climate, start)
+  for i, fraction in fractions(climate, start) { expect fraction.is_near(expected[i], 0.00000001) }
+}
