@@ -1,7 +1,8 @@
-// Each weather's long-run share of the time, which allows for its length.
+// Each weather's long-run share of the time, how often it comes and how long it stays.
 import ./climate { Climate }
 import ./forecast { Forests, weigh_forests }
 import ./weather { Weather }
+import ./world { Pace, spell_seconds }
 
 pub data Share { part: Size, whole: Size } where whole > 0
 
@@ -17,4 +18,42 @@ pub fn shares_of_time(climate: Climate, start: Weather) -> List<Share> {
 fn share_of_time(climate: Climate, forests: Forests, start: Weather, weather: Weather) -> Share {
   beats = Weather.all.sum(other => forests.parts[Int(weather)][Int(other)] * climate.length(other))
   Share { part: forests.parts[Int(start)][Int(weather)] * climate.length(weather), whole: beats }
+}
+
+// A stay is all the spells of one weather in a row.
+pub data Stays { tenths_an_hour: Int, seconds_each: Int }
+
+// On average, a hundred spells of a weather make as many stays as its wheel has slots that lead
+// out. If it has none, the weather stays for good.
+pub fn stays_of(climate: Climate, pace: Pace, weather: Weather, share: Share) -> Stays? {
+  spec ways_out =
+    Weather.all.filter(next => next != weather).sum(next => climate.odds(weather, next))
+  spec seconds = 100 * climate.length(weather) * pace.beat_seconds
+  claim (result is none) == (climate.odds(weather, weather) == 100)
+  claim if result is some(stays) { is_nearest(stays.seconds_each, seconds, ways_out) }
+
+  // Before rounding, an hour's stays fill the weather's share of that hour.
+  claim if result is some(stays) {
+    is_nearest(stays.tenths_an_hour, 10 * 3600 * share.part * ways_out, share.whole * seconds)
+  }
+
+  count = 100 - climate.odds(weather, weather)
+  if count == 0 { return none }
+  time = 100 * spell_seconds(climate, pace, weather)
+  Stays {
+    tenths_an_hour: nearest(10 * 3600 * share.part * count, share.whole * time),
+    seconds_each: nearest(time, count),
+  }
+}
+
+// Halves round up.
+spec fn is_nearest(number: Int, top: Int, bottom: Int) -> Bool {
+  (2 * number - 1) * bottom <= 2 * top < (2 * number + 1) * bottom
+}
+
+fn nearest(top: Int, bottom: Int) -> Int {
+  proved require top >= 0 and bottom > 0
+  claim is_nearest(result, top, bottom)
+
+  (2 * top + bottom) / (2 * bottom)
 }

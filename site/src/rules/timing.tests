@@ -35,7 +35,17 @@ test "wheels with the largest weights have room for the longest lengths" {
     [25, 25, 25, 0, 25],
     [25, 25, 25, 25, 0],
   ])
-  expect fractions(Climate { ..climate, lengths: [30; 5] }, :sun) == [0.2; 5]
+  longest = Climate { ..climate, lengths: [30; 5] }
+  expect fractions(longest, :sun) == [0.2; 5]
+  expect stays_of(longest, :unhurried, :sun, shares_of_time(longest, :sun)[0])
+    == Stays { tenths_an_hour: 1, seconds_each: 9000 }
+}
+
+// A stay is 8 / 0.64 = 12.5 seconds, so all the time would make 288 an hour, and this share 0.25.
+test "halves round up" {
+  climate = climate_of([[36, 64, 0, 0, 0]; 5])
+  expect stays_of(climate, :brisk, :sun, Share { part: 1, whole: 1152 })
+    == Stays { tenths_an_hour: 3, seconds_each: 13 }
 }
 
 // The chances of each weather after 2^60 turns, each of which ends the spell with a chance of one

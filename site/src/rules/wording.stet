@@ -1,6 +1,7 @@
 // How the forecast and its times are put into words.
 import ./climate { Climate, Group }
 import ./forecast { Forecast }
+import ./timing { Stays }
 import ./weather { Weather }
 
 // Rounds to a tenth, but never so that something possible reads as 0% or something unsure as 100%.
@@ -25,6 +26,12 @@ pub fn time_text(seconds: Int) -> Text {
 
 expect time_text(0) == "0:00" and time_text(320) == "5:20" and time_text(3599) == "59:59"
 expect time_text(3600) == "1:00:00" and time_text(900_000) == "250:00:00"
+
+pub fn stays_text(stays: Stays?) -> Text {
+  Stays { tenths_an_hour: tenths, seconds_each } = stays else return "stays for good"
+  times = if tenths == 0 { "<0.1" } else { "{tenths / 10}.{tenths % 10}" }
+  "{times} times an hour · stays {time_text(seconds_each)}"
+}
 
 pub fn trap_warning(trap: Group) -> Text {
   names = trap.members().map(weather => Text(weather.name))

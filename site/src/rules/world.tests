@@ -1,6 +1,6 @@
 import random
 import ./samples { climate_of, wheel_of }
-import ./timing { shares_of_time }
+import ./timing { shares_of_time, stays_of }
 
 fn even_climate() -> Climate { climate_of([[20; 5]; 5]) }
 
@@ -79,14 +79,23 @@ test "a long day spends its time as the forecast says" {
   ])
   climate = each(wheels, Climate { ..wheels, lengths: [1, 2, 4, 1, 30] })
   ticks = 400_000
-  var world = World(), rng = random.new(1), spent = [0; 5]
+  var world = World(), rng = random.new(1), spent = [0; 5], arrivals = [0; 5]
   for _ in 0..ticks {
+    before = copy world.weather
     world.tick(climate, :brisk, rng.below(100))
     spent[Int(world.weather)] += 1
+    if world.weather != before { arrivals[Int(world.weather)] += 1 }
   }
 
   for i, share in shares_of_time(climate, :sun) {
     expect (F64(spent[i]) / F64(ticks)).is_near(F64(share.part) / F64(share.whole), 0.02)
+    if share.part == 0 { continue }
+
+    stays = stays_of(climate, :brisk, Weather.all[i], share) else panic("each wheel has a way out")
+    hours = F64(ticks) / F64(3600 * ticks_per_second)
+    seconds = F64(spent[i]) / F64(ticks_per_second)
+    expect (F64(arrivals[i]) / hours / (F64(stays.tenths_an_hour) / 10.0)).is_near(1.0, 0.1)
+    expect (seconds / F64(arrivals[i]) / F64(stays.seconds_each)).is_near(1.0, 0.1)
   }
 
   expect spent[Int(Weather.snow)] == 0 and world.past.size == 12

@@ -4,13 +4,13 @@ h2 { margin: 0; font: 600 1.2rem var(--font-heading); }
 
 ul { margin: 0 0 0.7rem; padding: 0; }
 
-li {
+li { display: grid; align-content: center; min-height: 1.75rem; margin: 0; padding-block: 0.2rem; line-height: 1.3; }
+
+.share {
   display: grid;
   grid-template-columns: 1rem 2.9rem minmax(0, 1fr) 3.1rem;
   align-items: center;
   gap: 0.4rem;
-  height: 1.75rem;
-  margin: 0;
   font-size: 0.875rem;
 }
 
@@ -18,6 +18,7 @@ li {
 .bar { width: 100%; height: 0.6rem; border-radius: 0.3rem; background: var(--line); fill: var(--paint); }
 .absence { color: var(--faint); font-size: 0.78rem; font-style: italic; white-space: nowrap; }
 .figure { font-weight: 700; font-variant-numeric: tabular-nums; text-align: end; }
+.stays { padding-inline-start: 1.4rem; color: var(--faint); font-size: 0.78rem; font-variant-numeric: tabular-nums; }
 
 .warnings { display: grid; gap: 0.4rem; }
 

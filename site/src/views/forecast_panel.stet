@@ -1,9 +1,10 @@
 import icons { Icon }
 import ../rules/forecast { Forecast }
-import ../rules/timing { Share, shares_of_time }
+import ../rules/timing { Share, shares_of_time, stays_of }
 import ../rules/weather { Weather }
-import ../rules/wording { absence, percent_text, trap_outlook, trap_warning }
+import ../rules/wording { absence, percent_text, stays_text, trap_outlook, trap_warning }
 import ../state/outdoors
+import ../state/preferences
 import ../state/workshop
 import ./symbols { WeatherIcon }
 
@@ -44,15 +45,22 @@ view ShareRow(weather: Weather, share: Share) {
   live percent = 100.0 * F64(share.part) / F64(share.whole)
 
   <li data-weather={weather.name}>
-    <span class="symbol"><WeatherIcon weather={weather}/></span>
-    <div>{weather.label}</div>
-    if share.part == 0 {
-      <div class="absence">{absence(workshop.climate, outdoors.weather, weather)}</div>
-    } else {
-      <svg class="bar" aria-hidden="true">
-        <rect width="{@percent.round_to(1)}%" height="100%"/>
-      </svg>
+    <div class="share">
+      <span class="symbol"><WeatherIcon weather={weather}/></span>
+      <div>{weather.label}</div>
+      if share.part == 0 {
+        <div class="absence">{absence(workshop.climate, outdoors.weather, weather)}</div>
+      } else {
+        <svg class="bar" aria-hidden="true">
+          <rect width="{@percent.round_to(1)}%" height="100%"/>
+        </svg>
+      }
+      <div class="figure">{percent_text(share.part, share.whole)}</div>
+    </div>
+    if share.part > 0 {
+      <div class="stays">
+        {stays_text(stays_of(workshop.climate, preferences.pace, weather, share))}
+      </div>
     }
-    <div class="figure">{percent_text(share.part, share.whole)}</div>
   </li>
 }

@@ -3,9 +3,11 @@ import ../reading { open_with, set_lengths }
 
 with test_tabs
 
-fn shares(tab: BrowserTab) -> List<Text> { tab.texts(css(".forecast li")) }
+fn shares(tab: BrowserTab) -> List<Text> { tab.texts(css(".forecast .share")) }
 
 fn percents(tab: BrowserTab) -> Text { tab.texts(css(".forecast .figure")).join(" ") }
+
+fn stays(tab: BrowserTab) -> List<Text> { tab.texts(css(".forecast .stays")) }
 
 fn warnings(tab: BrowserTab) -> List<Text> { tab.texts(css(".warnings p")) }
 
@@ -91,4 +93,60 @@ test "lengths change the shares within an ending, but not its chance or the warn
   tab.click("Skip to drizzle")
   expect percents(tab) == "0% 0% 88.9% 11.1% 0%"
   expect shares(tab)[4] == "Snow can’t be reached 0%"
+}
+
+test "each weather says how often it comes and how long it stays, at this beat" {
+  tab = open_tab("/")
+  expect stays(tab) == [
+    "35.2 times an hour · stays 0:33",
+    "22.2 times an hour · stays 0:24",
+    "36.6 times an hour · stays 0:29",
+    "19.9 times an hour · stays 0:24",
+    "10.6 times an hour · stays 0:36",
+  ]
+  tab.type("One beat is", "5 minutes")
+  expect stays(tab)[3] == "1.3 times an hour · stays 5:53"
+}
+
+test "in a fixed round, each weather comes as often as the others, whatever its share" {
+  tab = open_tab("/")
+  tab.type("Climate", "Clockwork")
+  tab.type("One beat is", "8 seconds")
+  set_lengths(tab, "1 2 3 1 3")
+  expect percents(tab) == "10.0% 20.0% 30.0% 10.0% 30.0%"
+  expect stays(tab)
+    == ["0:08", "0:16", "0:24", "0:08", "0:24"].map(time => "45.0 times an hour · stays {time}")
+}
+
+test "times an hour are averaged over the endings, and weather with no share has none" {
+  tab = open_tab("/")
+  tab.type("Climate", "Two fates")
+  set_lengths(tab, "30 1 4 1 30")
+  expect tab.texts(css(".forecast li")) == [
+    "Sun dies out 0%",
+    "Wind dies out 0%",
+    "Drizzle 66.7% 7.5 times an hour · stays 5:20",
+    "Storm 8.3% 7.5 times an hour · stays 0:40",
+    "Snow 25.0% stays for good",
+  ]
+  tab.click("Skip to drizzle")
+  expect tab.texts(css(".forecast li")) == [
+    "Sun can’t be reached 0%",
+    "Wind can’t be reached 0%",
+    "Drizzle 88.9% 10.0 times an hour · stays 5:20",
+    "Storm 11.1% 10.0 times an hour · stays 0:40",
+    "Snow can’t be reached 0%",
+  ]
+}
+
+test "the longest stay is given in hours, and the rarest weather isn't said never to come" {
+  tab = open_tab("/")
+  tab.type("Climate", "Clockwork")
+  tab.type("Sun after sun", "99")
+  tab.type("Length of sun", "30")
+  tab.type("One beat is", "5 minutes")
+  expect percents(tab) == "99.9% <0.1% <0.1% <0.1% <0.1%"
+  expect stays(tab) == ["250:00:00", "5:00", "5:00", "5:00", "5:00"].map(
+    time => "<0.1 times an hour · stays {time}"
+  )
 }
