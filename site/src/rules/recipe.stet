@@ -10,6 +10,7 @@ pub table Preset | label: Str {
   changeable     | "Changeable"
   summer         | "Long summer"
   showers        | "April showers"
+  rainy          | "Rainy afternoon"
   clockwork      | "Clockwork"
   winter         | "Endless winter"
   fates          | "Two fates"
@@ -19,6 +20,7 @@ table recipe_for(preset: Preset) -> Str {
   :changeable => "40.18.30.5.7-20.15.25.25.15-35.10.30.20.5-25.15.45.15.0-30.15.10.0.45"
   :summer     => "80.12.5.3.0-55.25.5.15.0-70.10.20.0.0-40.0.50.10.0-100.0.0.0.0"
   :showers    => "35.10.55.0.0-15.10.60.12.3-30.8.50.12.0-10.10.65.15.0-40.0.50.0.10"
+  :rainy      => "9_2_15_1_6-40.18.30.5.7-20.15.25.25.15-35.10.30.20.5-25.15.45.15.0-30.15.10.0.45"
   :clockwork  => "0.100.0.0.0-0.0.100.0.0-0.0.0.100.0-0.0.0.0.100-100.0.0.0.0"
   :winter     => "40.35.15.0.10-15.30.20.10.25-15.20.30.10.25-0.25.25.15.35-0.0.0.0.100"
   :fates      => "50.50.0.0.0-40.20.0.30.10-0.0.75.25.0-0.0.50.50.0-0.0.0.0.100"

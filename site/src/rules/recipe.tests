@@ -5,6 +5,12 @@ test "each preset can be read" {
   expect Preset.showers.climate().odds(:wind, :storm) == 12
 }
 
+test "Rainy afternoon has Changeable's wheels, and it alone has lengths" {
+  expect Preset.rainy.climate()
+    == Climate { ..Preset.changeable.climate(), lengths: [9, 2, 15, 1, 6] }
+  expect Preset.all.filter(preset => preset.climate().lengths != [1; 5]) == [:rainy]
+}
+
 test "a climate comes back from its recipe" (sketch: Sketch) {
   climate = climate_from(sketch)
   expect read_recipe(write_recipe(climate)) == climate
