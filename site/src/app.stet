@@ -76,7 +76,9 @@ view Page() {
 view Masthead() {
   <header>
     <h1>"The Forecaster’s Wheels"</h1>
-    <p>"Paint the odds of what follows what, and listen to the weather they make."</p>
+    if not @is_reading {
+      <p>"Paint the odds of what follows what, and listen to the weather they make."</p>
+    }
     <ListenControls/>
     <button class="small" on.click={toggle_reading()}>
       if @is_reading {

@@ -1,5 +1,5 @@
-import test_tabs { css, open_tab, wait }
-import ./reading { current_wheel, lengths, odds_after }
+import test_tabs { BrowserTab, css, open_tab, wait }
+import ./reading { current_wheel, lengths, odds_after, open_with }
 
 with test_tabs
 
@@ -11,6 +11,15 @@ test "the weather goes on while the wheels are put away" {
   wait(21s)
   tab.click("Back to the wheels")
   expect current_wheel(tab) == "After wind"
+}
+
+test "Just the view doesn't invite painting" {
+  invitation = "Paint the odds of what follows what, and listen to the weather they make."
+  tab = open_tab("/")
+  tab.click("Just the view")
+  expect not tab.is_visible(invitation) and tab.is_visible("The Forecaster’s Wheels")
+  tab.click("Back to the wheels")
+  expect tab.is_visible(invitation)
 }
 
 test "Undo and Redo wait until the wheels are back" {
@@ -76,6 +85,29 @@ test "the page fits a phone and a tablet" {
     tab.resize(width, 800)
     expect not tab.overflows_horizontally(css("html, .wheel-card, .forecast li"))
   }
+}
+
+// Every card, stay and countdown is as wide as it can be.
+fn open_with_longest_times() -> BrowserTab {
+  tab = open_with("30_30_30_30_30-99.1.0.0.0-0.99.1.0.0-0.0.99.1.0-0.0.0.99.1-1.0.0.0.99")
+  tab.type("One beat is", "5 minutes")
+  tab.click("Skip to drizzle")
+  tab
+}
+
+test "the longest times aren't cut off on a phone or a tablet" {
+  tab = open_with_longest_times()
+  for width in [340, 390, 768, 1200] {
+    tab.resize(width, 800)
+    expect not tab.overflows_horizontally(css("html, h1, .plaque, .wheel-card, .forecast li"))
+  }
+}
+
+test "the scene, the cards and the forecast fit in 1280 by 810" {
+  tab = if each(true, false) { open_tab("/") } else { open_with_longest_times() }
+  tab.resize(1280, 810)
+  expect tab.bounding_box(css("main")).height <= 810.0
+  expect not tab.overflows_horizontally(css("html"))
 }
 
 test "after any fiddling, each wheel shows a total of a hundred" {

@@ -1,8 +1,8 @@
 .wheel-card {
   display: grid;
   align-content: start;
-  gap: 0.25rem;
-  padding: 0.6rem 0.7rem 0.3rem;
+  gap: 0.15rem;
+  padding: 0.45rem 0.7rem 0.3rem;
   border: 1px solid var(--line);
   border-radius: 1rem;
   background: var(--panel);
