@@ -63,7 +63,7 @@ pub fn weigh_forests(climate: Climate) -> Forests {
   // The forests' weights, by their number of roots and by where they lead from and to. With five
   // roots there are no arrows, and the weather stays as it starts.
   var fewest_roots = 5, weights: [[[Size; 5]; 5]; 7] = [[[0; 5]; 5]; 7]
-  for start in 0..5 { weights[5][start][start] = 1 }
+  weights[5] = [[1, 0, 0, 0, 0], [0, 1, 0, 0, 0], [0, 0, 1, 0, 0], [0, 0, 0, 1, 0], [0, 0, 0, 0, 1]]
 
   for number in 0..ways_to_draw_arrows {
     invariant 1 <= fewest_roots <= 5
@@ -76,12 +76,22 @@ pub fn weigh_forests(climate: Climate) -> Forests {
     weight = arrows.weight(climate)
     if weight == 0 or not arrows.is_forest() { continue }
     fewest_roots = min(fewest_roots, roots)
-    for start in Weather.all {
-      weights[roots][Int(start)][Int(arrows.end_from(start))] += weight
-    }
+    prove every start: Weather { climate.reach(start).has(arrows.end_from(start)) }
+    add_forest(edit weights[roots], arrows, weight)
   }
 
   Forests { parts: weights[fewest_roots], spins: weights[fewest_roots + 1] }
+}
+
+fn add_forest(edit weights: [[Size; 5]; 5], arrows: Arrows, weight: Size) {
+  claim every start: Weather {
+    every weather: Weather {
+      added = if weather == arrows.end_from(start) { weight } else { 0 }
+      weights[Int(start)][Int(weather)] == (old weights)[Int(start)][Int(weather)] + added
+    }
+  }
+
+  for start in Weather.all { weights[Int(start)][Int(arrows.end_from(start))] += weight }
 }
 
 spec fn keeps_within_reach(climate: Climate, weights: [[Size; 5]; 5]) -> Bool {

@@ -38,6 +38,7 @@ pub fn stays_of(climate: Climate, pace: Pace, weather: Weather, share: Share) ->
   }
 
   count = 100 - climate.odds(weather, weather)
+  prove count == ways_out
   if count == 0 { return none }
   time = 100 * spell_seconds(climate, pace, weather)
   Stays {
