@@ -1,6 +1,7 @@
 // Each weather's long-run share of the time, how often it comes and how long it stays.
 import ./climate { Climate }
 import ./forecast { Forests, weigh_forests }
+import ./long_time { Tally, balanced_tally_has_the_share, is_share_of_time }
 import ./weather { Weather }
 import ./world { Pace, spell_seconds }
 
@@ -8,16 +9,49 @@ pub data Share { part: Size, whole: Size } where whole > 0
 
 // The five weathers' shares, in order.
 pub fn shares_of_time(climate: Climate, start: Weather) -> List<Share> {
+  claim result.size == 5 and every weather: Weather {
+    share = result[Int(weather)]
+    is_share_of_time(climate, start, weather, share.part, share.whole)
+  }
+
+  claim every weather: Weather {
+    if not climate.reach(start).has(weather) { result[Int(weather)].part == 0 }
+  }
+
   forests = weigh_forests(climate)
   Weather.all.map(weather => share_of_time(climate, forests, start, weather))
 }
 
-// A weather that lasts is in one ending, which is the only one that can follow from it. So its own
-// row of parts gives that ending's beats. The start's part for it is the same as its own, but for
-// being scaled by the chance of that ending.
 fn share_of_time(climate: Climate, forests: Forests, start: Weather, weather: Weather) -> Share {
-  beats = Weather.all.sum(other => forests.parts[Int(weather)][Int(other)] * climate.length(other))
-  Share { part: forests.parts[Int(start)][Int(weather)] * climate.length(weather), whole: beats }
+  claim is_share_of_time(climate, start, weather, result.part, result.whole)
+  claim if forests.parts[Int(start)][Int(weather)] == 0 { result.part == 0 }
+
+  tally = tally_for(climate, forests, weather)
+  if not tally.balances() { panic("the shares of the time don't fit the climate") }
+
+  proof balanced_tally_has_the_share(tally, start)
+  Share { part: tally.parts[Int(start)], whole: tally.whole }
+}
+
+// A weather that lasts is in one ending, which is the only one that can follow from it. So its own
+// row of parts gives that ending's beats. Another start's part for it is the same as its own, but
+// for being scaled by the chance of that ending.
+fn tally_for(climate: Climate, forests: Forests, weather: Weather) -> Tally {
+  own_row = forests.parts[Int(weather)]
+  whole = Weather.all.sum(other => own_row[Int(other)] * climate.length(other))
+  var parts: [Size; 5] = [0; 5], leads: [i128; 5] = [0; 5]
+  for from in 0..5 {
+    parts[from] = forests.parts[from][Int(weather)] * climate.length(weather)
+  }
+
+  for now in Weather.all {
+    gain = (if now == weather { whole } else { 0 }) - parts[Int(now)]
+    for from in 0..5 {
+      leads[from] += i128(forests.spins[from][Int(now)]) * climate.length(now) * gain
+    }
+  }
+
+  Tally { climate, weather, parts, whole, leads, scale: own_row.sum() }
 }
 
 // A stay is all the spells of one weather in a row.

@@ -1,5 +1,7 @@
 import ./forecast { Forecast }
-import ./samples { Sketch, climate_from, climate_of }
+import ./climate { Length }
+import ./samples { Sketch, climate_from, climate_of, wheel_cut_at }
+import ./wheel { Percent }
 
 fn fractions(climate: Climate, start: Weather) -> List<F64> {
   shares_of_time(climate, start).map(share => F64(share.part) / F64(share.whole))
@@ -77,4 +79,22 @@ test "the shares of the time match a slow model that waits for ages" (
   climate = climate_from(sketch)
   expected = chances_after_ages(climate, start)
   for i, fraction in fractions(climate, start) { expect fraction.is_near(expected[i], 0.00000001) }
+}
+
+// Such wheels have few zeros, and so the largest numbers.
+test "wheels that are cut at random pass the check, and share out all the time" (
+  cuts: [[Percent; 4]; 5],
+  lengths: [Length; 5],
+  start: Weather,
+) {
+  var climate = Climate { ..climate_of([[20; 5]; 5]), lengths }
+  for i, weather in Weather.all { climate = climate.with_wheel(weather, wheel_cut_at(cuts[i])) }
+  expect fractions(climate, start).sum().is_near(1.0, 0.000000001)
+}
+
+test "a tally that leaves out the lengths fails the check" {
+  climate = climate_of([[20; 5]; 5])
+  tally = tally_for(climate, weigh_forests(climate), :sun)
+  expect tally.balances()
+  expect not Tally { ..tally, climate: climate.with_length(:wind, 2) }.balances()
 }
