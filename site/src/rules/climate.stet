@@ -156,6 +156,7 @@ pub fn Climate.traps(self) -> List<Group> {
       }
     }
 
+    // A weather that fills its own wheel is a trap by itself.
     proof reaches_only_itself(self, weather)
 
     group = @reach(weather)
@@ -170,7 +171,10 @@ pub fn Climate.traps(self) -> List<Group> {
     }
   } by {
     if Weather.all.first_where(weather => group.has(weather)) is some(member) {
+      // Any member leads to a weather that always returns.
       spec lasting = lasting_weather_after(self, member)
+
+      // That weather's trap is inside the group, and has been reported.
       prove traps.has(@reach(lasting))
     }
   }

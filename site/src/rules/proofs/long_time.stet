@@ -58,8 +58,9 @@ proof fn excess_is_bounded(tally: Tally, start: Weather, count: Int) {
   length = tally.climate.length(start)
   error_is_bounded(tally, start, length, count)
   lead_is_bounded(tally, start, length)
-  mul_monotonic(tally.lead(start, length).abs(), tally.largest_lead(), 100.power(count))
   mul_monotonic(1, tally.scale, tally.excess(start, count).abs())
+
+  // The excess is made of a lead and an error, and neither can be more than the largest lead.
   prove tally.scale * tally.excess(start, count)
     == tally.error(start, length, count) + tally.lead(start, length) * 100.power(count)
 }
@@ -80,7 +81,6 @@ proof fn error_is_bounded(tally: Tally, now: Weather, left: Int, count: Int) {
     lead_is_bounded(tally, now, left)
   } else if left > 1 {
     error_is_bounded(tally, now, left - 1, count - 1)
-    a_beat_keeps_the_error(tally, now, left, count)
   } else {
     bound = tally.largest_lead() * 100.power(count - 1)
     prove every next: Weather {
@@ -92,11 +92,6 @@ proof fn error_is_bounded(tally: Tally, now: Weather, left: Int, count: Int) {
     average_is_bounded(tally, now, count - 1, bound)
     a_spin_averages_the_errors(tally, now, count)
   }
-}
-
-proof fn a_beat_keeps_the_error(tally: Tally, now: Weather, left: Int, count: Int) {
-  require count > 0 and left > 1
-  claim tally.error(now, left, count) == 100 * tally.error(now, left - 1, count - 1)
 }
 
 proof fn a_spin_averages_the_errors(tally: Tally, now: Weather, count: Int) {
@@ -150,12 +145,6 @@ proof fn average_is_bounded(tally: Tally, now: Weather, count: Int, bound: Int) 
   prove every next: Weather {
     odds = tally.climate.odds(now, next)
     -(odds * bound) <= odds * tally.error(next, tally.climate.length(next), count) <= odds * bound
-  } by {
-    mul_monotonic(
-      tally.error(next, tally.climate.length(next), count).abs(),
-      bound,
-      tally.climate.odds(now, next),
-    )
   }
 
   prove Weather.all.sum(next => tally.climate.odds(now, next) * bound) == 100 * bound
