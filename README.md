@@ -47,13 +47,13 @@ keeps the others in proportion, as nearly as whole slots allow, and never swaps 
 Which slots a stroke paints is only tested, as are taking a stroke back, and that no other wedge
 grows as a slider goes up.
 
-**Your own wheels aren't replaced unasked.** It's proved that a link or a ready-made climate takes
-their place only after a yes. Telling your wheels from a ready-made climate is only tested, as are
-saving and Undo.
+**Your own wheels and lengths aren't replaced unasked.** It's proved that a link or a ready-made
+climate takes their place only after a yes. Telling yours from a ready-made climate is only tested,
+as are saving, links and Undo.
 
-**No key changes your wheels while they're put away.** It's proved that the page's handler for keys
-saves no change to them then. That no key gets to them another way, and that Undo and Redo work
-again afterward, is only tested.
+**No key changes your wheels or lengths while they're put away.** It's proved that the page's
+handler for keys saves no change to them then. That no key gets to them another way, and that Undo
+and Redo work again afterward, is only tested.
 
 **A wedge of zero is never chosen.**
 
@@ -61,10 +61,17 @@ again afterward, is only tested.
   from all hundred, and it brings the weather that the current wheel has there when it stops. The
   arcs that a wheel is drawn from have that same weather at each slot, except under a stroke, whose
   paint is drawn where you put it and spun as if it had been gathered.
-- Proved: a spell that's left alone lasts just as long as the pace says, whatever the weather. The
-  compiler checks that only a spin or a skip asks for a new spell.
-- Only tested: that the page spins the wheels that it shows, at the pace that you chose, and that
-  the picture stops on the right slot. The browser's random numbers are taken to be fair.
+- Only tested: that the page spins the wheels that it shows, and that the picture stops on the right
+  slot. The browser's random numbers are taken to be fair.
+
+**A spell that's left alone lasts exactly its weather's length times the beat.**
+
+- Proved: it lasts just that many ticks, including its spin, and every spin's result or skip begins
+  a full one. The compiler checks that nothing else asks for a new spell.
+- Proved: under a new length or beat, the time that has passed counts, an overdue spin starts by the
+  next tick, and one that's turning finishes. The yard gets one tick at a time, whatever the length.
+- Only tested: that the page goes by the lengths and the beat that it shows, that an overdue spin
+  doesn't even wait for that tick, and the times on the cards and in the countdown.
 
 **Gutters drip only with water they've collected.**
 
@@ -78,17 +85,25 @@ again afterward, is only tested.
 - Only tested: that the page passes each cue on, that a sound once started is played once, and that
   the right drips are drawn.
 
-**The forecast is calculated from the wheels, allowing for weather that can't be reached.**
+**The forecast gives the true long-run shares of the time for the wheels and lengths, allowing for
+weather that can't be reached.**
 
 - Proved: the page finds exactly the weather that can be reached from the current one, and any other
   has a share of zero.
 - Proved: it finds every trap, of one weather or of several, once each, and nothing else. So it
   finds none just when every weather leads to every other.
-- Checked on every call: one more spin would leave the shares as they are, and they follow from the
-  current weather. It's proved that only the true long-run shares pass those checks, which settles
-  the split between traps too. rules/long_run.stet says what a true share is.
-- Only tested: that the checks pass, that the shares match a slow model and a simulated day, and the
-  figures and words that the page shows.
+- Checked on every call: each share of the time fits the wheels and the lengths. It's proved that
+  only a true long-run share passes that check, with one ending or several. rules/long_time.stet
+  says what a true share of the time is.
+- Checked on every call: the shares of the spells, which give the endings' chances, would be the
+  same after one more spin, and follow from the current weather. It's proved that only the true ones
+  pass those checks. rules/long_run.stet says what they are, and lengths have no part in that.
+- Proved: a stay is a spell's time divided by the chance that its wheel leads out, and times an hour
+  are the weather's share of an hour divided by that. Each is rounded just once, with halves up. A
+  weather has neither figure if it fills its own wheel.
+- Only tested: that the checks pass, that the shares match a slow model, that the shares, times an
+  hour and stays match a simulated day, and that with every length 1 the shares of the time are
+  those of the spells. So are the figures and words that the page shows.
 
 **Birds return after a quiet spell.** It's proved that a storm clears them off, and that after wind
 or rain none returns until there have been twelve seconds on end of sun or snow. It's also proved
@@ -123,12 +138,15 @@ has yet judged the mix by ear.
   to 100.2. They assume that you leave the wheels to spin by themselves.
 - When a stroke ends, each weather's paint is gathered into one wedge, in a fixed order.
 - A slider leaves other wedges of zero at zero, unless all four are, when they grow evenly.
-- A slide lasts until you let go of the slider or move the focus on. It's one step for Undo, and
-  going back within it brings back the wedges that it squeezed out.
-- The page keeps one set of wheels, and Undo lasts until you reload or another tab changes them.
+- A slide of a wedge or a length lasts until you let go of the slider or move the focus on. It's one
+  step for Undo, and going back within it brings back any wedges that it squeezed out.
+- The page keeps one climate, and Undo lasts until you reload or another tab changes it.
 - A length takes effect as its slider moves, so sliding it down past the time that has gone starts
   the spin, even if you then slide it back.
-- A link with a bad length is refused whole. A saved climate with one gives way to Changeable.
+- A link has its lengths before its wheels, as in `?wheels=9_2_15_1_6-40.18.30.5.7-…`, unless they're
+  all 1. One with a bad length is refused whole. A saved climate with one gives way to Changeable.
+- Time goes by in fifths of a second, so a skip or a spin that comes between two ticks is counted
+  from the earlier one.
 - Skipping to a weather isn't a spin, so it ignores the odds, and can get you out of a trap. The
   present weather's button says Now, and isn't a skip, so it doesn't start the spell again.
 - A browser may wake a hidden tab only once a minute if it's muted or very quiet. The weather then
