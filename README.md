@@ -143,8 +143,9 @@ has yet judged the mix by ear.
 - The page keeps one climate, and Undo lasts until you reload or another tab changes it.
 - A length takes effect as its slider moves, so sliding it down past the time that has gone starts
   the spin, even if you then slide it back.
-- A link has its lengths before its wheels, as in `?wheels=9_2_15_1_6-40.18.30.5.7-…`, unless they're
-  all 1. One with a bad length is refused whole. A saved climate with one gives way to Changeable.
+- A link has its lengths before its wheels, as in `?wheels=9_2_15_1_6-40.18.30.5.7-…`, unless
+  they're all 1. A link with a bad length is refused whole, and a saved climate with one gives way
+  to Changeable.
 - Time goes by in fifths of a second, so a skip or a spin that comes between two ticks is counted
   from the earlier one.
 - Skipping to a weather isn't a spin, so it ignores the odds, and can get you out of a trap. The
