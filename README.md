@@ -26,8 +26,11 @@ It's written in Stet, whose pages are experimental. It has only been tried in Ch
   spin. Try the climate "Rainy afternoon".
 - A new length or beat applies to the present spell, and the time that has passed counts. A spin
   that's then overdue starts at once, and one that's already turning finishes.
-- **Spin now** spins early. The button at the top of a wheel skips to that weather. Every spin or
-  skip begins a full spell.
+- **Spin now** spins early, for a change of weather. It passes over the present weather's own wedge,
+  and the others keep their odds relative to one another. It changes no wedge or length, and does
+  nothing while the wheel is turning. A spin that comes by itself, even an overdue one, goes by the
+  whole wheel, and can bring the same weather again.
+- The button at the top of a wheel skips to that weather. Every spin or skip begins a full spell.
 - The forecast gives each weather's long-run share of the time, how many times an hour it comes, and
   how long it stays on average. Spells of one weather in a row are one stay. It also warns of any
   weather, or round of weathers, that the wheels can never leave. Try the climate "Two fates".
@@ -148,6 +151,10 @@ has yet judged the mix by ear.
   to Changeable.
 - Time goes by in fifths of a second, so a skip or a spin that comes between two ticks is counted
   from the earlier one.
+- If the present weather fills its own wheel, Spin now has no other wedge to stop on, and a wedge of
+  zero is never chosen. So the wheel spins, and brings a full spell of the same weather.
+- If you change the wheel while Spin now is turning it, the spin goes by the wheel as it is when it
+  stops. It passes over the present weather's new wedge, and the others have their new odds.
 - Skipping to a weather isn't a spin, so it ignores the odds, and can get you out of a trap. The
   present weather's button says Now, and isn't a skip, so it doesn't start the spell again.
 - A browser may wake a hidden tab only once a minute if it's muted or very quiet. The weather then
