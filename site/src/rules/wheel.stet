@@ -6,6 +6,12 @@ pub type Percent = Int where 0 <= it <= 100
 // Slots are counted clockwise from the top.
 pub type Slot = Int where 0 <= it < 100
 
+// A draw is a random fraction, out of this many. It's so fine that it divides almost evenly among
+// any number of slots, so it can be drawn before that number is known.
+pub const draws = 1_000_000_000_000
+
+pub type Draw = Int where 0 <= it < draws
+
 pub type Wheel { pub readonly wedges: [Percent; 5] }
   claim @wedges.sum() == 100
 
@@ -29,6 +35,36 @@ pub fn Wheel.weather_at(self, slot: Slot) -> Weather {
   if slot < sun + wind + drizzle { return :drizzle }
   if slot < sun + wind + drizzle + storm { return :storm }
   :snow
+}
+
+// Where the wheel stops if it passes over the present weather's wedge. If that wedge fills the
+// wheel, it has to stop there all the same, since the others are zero.
+pub fn Wheel.slot_for_change(self, present: Weather, draw: Draw) -> Slot {
+  claim (@weather_at(result) == present) == (@wedge(present) == 100)
+
+  // The other wedges, laid end to end, share all the draws in proportion to their sizes.
+  spec total = 100 - @wedge(present)
+  claim every next: Weather {
+    start = start_without(self, present, next)
+    if next != present {
+      (@weather_at(result) == next)
+        == (start * draws <= draw * total < (start + @wedge(next)) * draws)
+    }
+  }
+
+  ways_out = 100 - @wedge(present)
+  if ways_out == 0 { return draw * 100 / draws }
+  way = draw * ways_out / draws
+  if way < @wedges[..Int(present)].sum() { way } else { way + @wedge(present) }
+}
+
+// Where a weather's wedge would start if another's were cut out of the wheel.
+spec fn start_without(wheel: Wheel, cut: Weather, weather: Weather) -> Int {
+  Weather.all.sum(other => if other != cut and Int(other) < Int(weather) {
+    wheel.wedge(other)
+  } else {
+    0
+  })
 }
 
 // A part is ahead of another by no more than rounding explains. With half a slot less, it has no

@@ -12,6 +12,38 @@ test "each weather is chosen by as many slots as its wedge says" (cuts: [Percent
   }
 }
 
+// How often a change brings each weather, out of `count` draws that are evenly spread.
+fn changes(wheel: Wheel, present: Weather, count: Int) -> List<Int> {
+  slots =
+    List.filled_by(count, i => wheel.slot_for_change(present, (2 * i + 1) * draws / (2 * count)))
+  Weather.all.map(weather => slots.count(slot => wheel.weather_at(slot) == weather))
+}
+
+test "a change passes over the present weather, and the others keep their odds" {
+  expect changes(wheel_of([40, 18, 30, 5, 7]), :sun, 60) == [0, 18, 30, 5, 7]
+  expect changes(wheel_of([35, 10, 30, 20, 5]), :drizzle, 70) == [35, 10, 0, 20, 5]
+  expect changes(wheel_of([97, 1, 2, 0, 0]), :sun, 3000) == [0, 1000, 2000, 0, 0]
+  expect changes(wheel_of([30, 15, 10, 0, 45]), :snow, 55) == [30, 15, 10, 0, 0]
+  expect changes(wheel_of([40, 0, 50, 10, 0]), :wind, 100) == [40, 0, 50, 10, 0]
+}
+
+test "a change stops on each slot of the other wedges equally often" (
+  cuts: [Percent; 4],
+  present: Weather,
+) {
+  wheel = wheel_cut_at(cuts)
+  others = List.filled_by(100, slot => Int(slot)).filter(slot => wheel.weather_at(slot) != present)
+  for i, slot in others {
+    (first, next) = ((i * draws).ceil_div(others.size), ((i + 1) * draws).ceil_div(others.size))
+    expect wheel.slot_for_change(present, first) == slot
+    expect wheel.slot_for_change(present, next - 1) == slot
+  }
+}
+
+test "with no way out, a change can't choose a wedge of zero" {
+  expect changes(wheel_of([0, 0, 100, 0, 0]), :drizzle, 100) == [0, 0, 100, 0, 0]
+}
+
 test "the other wedges make room in proportion" {
   wheel = wheel_of([40, 30, 0, 20, 10])
   expect wheel.resized(:sun, 70).wedges == [70, 15, 0, 10, 5]
