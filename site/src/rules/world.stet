@@ -2,7 +2,7 @@
 // next.
 import ./climate { Climate, Length }
 import ./weather { Weather }
-import ./wheel { Slot, Wheel }
+import ./wheel { Draw, Slot, Wheel }
 import ./yard { Yard, ticks_per_second }
 
 pub const spin_seconds = 3
@@ -24,9 +24,25 @@ pub fn spell_seconds(climate: Climate, pace: Pace, weather: Weather) -> Int {
   climate.length(weather) * pace.beat_seconds
 }
 
-// A spin knows where it will stop, but not what will be there, since the wheel may be repainted as
-// it turns.
-pub data Spin { slot: Slot, ticks_left: Int }
+// The wheel may be repainted as it turns, so a spin keeps its luck and not its result. One that
+// comes by itself stops at its slot, whatever is there by then. One for a change keeps a draw,
+// since any slot might become the present weather's.
+pub type Aim = slot(Slot) | change(Draw)
+
+pub data Spin { aim: Aim, ticks_left: Int }
+
+// Where the pointer stops. The spinner on show goes by this too.
+pub fn Spin.slot(self, climate: Climate, present: Weather) -> Slot {
+  claim if @aim is :slot(slot) { result == slot }
+  claim if @aim is :change(draw) {
+    result == climate.wheel(present).slot_for_change(present, draw)
+  }
+
+  match @aim {
+    :slot(slot) => slot
+    :change(draw) => climate.wheel(present).slot_for_change(present, draw)
+  }
+}
 
 // A spin that's over, with its wheel as it was then.
 pub data Landing { from: Weather, wheel: Wheel, slot: Slot }
@@ -58,24 +74,31 @@ pub fn World.tick(edit self, climate: Climate, pace: Pace, luck: Slot) {
   claim (@weather == old @weather and @age == old @age + 1)
     or climate.odds(old @weather, @weather) > 0
 
-  // A spin starts on time, at the slot that luck gives, and keeps that slot as it turns.
+  // A spin starts on time, at the slot that luck gives, and any spin keeps its aim as it turns.
   spec is_due =
     old @age + 1 + spin_ticks >= climate.length(old @weather) * pace.beat_seconds * ticks_per_second
   claim @spin == match old @spin {
-    none if is_due => some(Spin { slot: luck, ticks_left: spin_ticks })
+    none if is_due => some(Spin { aim: :slot(luck), ticks_left: spin_ticks })
     some(spin) if spin.ticks_left > 1 => Spin { ..spin, ticks_left: spin.ticks_left - 1 }
     else => none
   }
 
-  // When it stops, it brings the weather at that slot of the current wheel. Nothing else ends a
-  // spell.
+  // When it stops, it brings the weather under the pointer of the current wheel. Nothing else ends
+  // a spell.
   spec wheel = climate.wheel(old @weather)
   claim if old @spin is some(spin) and spin.ticks_left == 1 {
-    @weather == wheel.weather_at(spin.slot)
+    slot = spin.slot(climate, old @weather)
+    @weather == wheel.weather_at(slot)
       and @age == 0
-      and @landing == Landing { from: old @weather, wheel, slot: spin.slot }
+      and @landing == Landing { from: old @weather, wheel, slot }
   } else {
     @weather == old @weather and @age == old @age + 1
+  }
+
+  // Someone who asked for a change never gets the same weather again if the wheel has any other,
+  // however it was repainted on the way.
+  claim if old @spin is some(spin) and spin.ticks_left == 1 and spin.aim is :change(_) {
+    @weather != old @weather or wheel.wedge(old @weather) == 100
   }
 
   // The yard gets one tick of the weather that it was under, even as a spin starts or stops.
@@ -87,7 +110,7 @@ pub fn World.tick(edit self, climate: Climate, pace: Pace, luck: Slot) {
 
   match @spin {
     some(spin) if spin.ticks_left > 1 => @spin = Spin { ..spin, ticks_left: spin.ticks_left - 1 }
-    some(spin) => @land(climate.wheel(@weather), spin.slot)
+    some(spin) => @land(climate.wheel(@weather), spin.slot(climate, @weather))
     none => @spin_if_due(climate, pace, luck)
   }
 }
@@ -109,18 +132,18 @@ pub fn World.spin_if_due(edit self, climate: Climate, pace: Pace, slot: Slot) {
     old @age + spin_ticks >= climate.length(old @weather) * pace.beat_seconds * ticks_per_second
   claim @weather == old @weather and @age == old @age
   claim @spin == match old @spin {
-    none if is_due => some(Spin { slot, ticks_left: spin_ticks })
+    none if is_due => some(Spin { aim: :slot(slot), ticks_left: spin_ticks })
     else => old @spin
   }
 
-  if @seconds_until_spin(climate, pace) == 0 { @start_spin(slot) }
+  if @seconds_until_spin(climate, pace) == 0 { @start_spin(:slot(slot)) }
 }
 
-pub fn World.start_spin(edit self, slot: Slot) {
+pub fn World.start_spin(edit self, aim: Aim) {
   claim @weather == old @weather and @age == old @age
-  claim @spin == (old @spin else Spin { slot, ticks_left: spin_ticks })
+  claim @spin == (old @spin else Spin { aim, ticks_left: spin_ticks })
 
-  if @spin is none { @spin = Spin { slot, ticks_left: spin_ticks } }
+  if @spin is none { @spin = Spin { aim, ticks_left: spin_ticks } }
 }
 
 fn World.land(edit self, wheel: Wheel, slot: Slot) {

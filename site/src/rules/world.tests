@@ -1,6 +1,7 @@
 import random
 import ./samples { climate_of, wheel_of }
 import ./timing { shares_of_time, stays_of }
+import ./wheel { draws }
 
 fn even_climate() -> Climate { climate_of([[20; 5]; 5]) }
 
@@ -38,14 +39,14 @@ test "every spell lasts its weather's length times the beat, even if it repeats"
 
 test "a push cuts a long spell short" {
   var world = World()
-  world.start_spin(50)
+  world.start_spin(:slot(50))
   world.run(even_climate_with([30; 5]), 15, 0)
   expect world.weather == :drizzle and world.age == 0
 }
 
 test "a wedge that's painted out while the wheel turns isn't chosen" {
   var world = World()
-  world.start_spin(50)
+  world.start_spin(:slot(50))
   world.run(even_climate(), 14, 0)
   world.run(even_climate().with_wheel(:sun, wheel_of([20, 20, 0, 0, 60])), 1, 0)
   expect world.weather == :snow
@@ -53,12 +54,68 @@ test "a wedge that's painted out while the wheel turns isn't chosen" {
 
 test "a second push doesn't change a spin, and choosing a weather calls it off" {
   var world = World()
-  world.start_spin(50)
-  world.start_spin(99)
-  expect world.spin?.slot == 50
+  world.start_spin(:slot(50))
+  world.start_spin(each(Aim.slot(99), Aim.change(0)))
+  expect world.spin?.aim == :slot(50)
   world.begin_spell(:wind)
   world.run(even_climate(), 20, 0)
   expect world.weather == :wind
+}
+
+// How often each weather comes, out of `count` spins for a change whose draws are evenly spread.
+// The sun's wheel is repainted just before each stops.
+fn changes_from_sun(before: Wheel, after: Wheel, count: Int) -> [Int; 5] {
+  var arrivals = [0; 5]
+  for i in 0..count {
+    var world = World()
+    world.start_spin(:change((2 * i + 1) * draws / (2 * count)))
+    world.run(even_climate().with_wheel(:sun, before), 14, 0)
+    world.run(even_climate().with_wheel(:sun, after), 1, 0)
+    expect world.past == [:sun] and world.age == 0
+    arrivals[Int(world.weather)] += 1
+  }
+
+  arrivals
+}
+
+test "a spin for a change has the odds of the wheel as it is when it stops" {
+  before =
+    wheel_of(each([40, 18, 30, 5, 7], [97, 1, 2, 0, 0], [0, 100, 0, 0, 0], [100, 0, 0, 0, 0]))
+  expect changes_from_sun(before, wheel_of([40, 18, 30, 5, 7]), 60) == [0, 18, 30, 5, 7]
+  expect changes_from_sun(before, wheel_of([97, 1, 2, 0, 0]), 30) == [0, 10, 20, 0, 0]
+  expect changes_from_sun(before, wheel_of([100, 0, 0, 0, 0]), 10) == [10, 0, 0, 0, 0]
+}
+
+test "a spin that comes by itself has the whole wheel's odds, even after a change or if overdue" {
+  history = each("left alone", "changed", "called off", "overdue")
+  summer = even_climate().with_wheel(:sun, wheel_of([80, 12, 5, 3, 0]))
+  var arrivals = [0; 5]
+  for luck in 0..100 {
+    var world = World()
+    match history {
+      "changed" => {
+        world.begin_spell(:wind)
+        world.start_spin(:change(0))
+        world.run(summer, 15, 0)
+      }
+      "called off" => {
+        world.start_spin(:change(0))
+        world.begin_spell(:sun)
+      }
+      "overdue" => {
+        world.run(summer.with_length(:sun, 3), 60, 0)
+        world.spin_if_due(summer, :brisk, luck)
+      }
+      else => {}
+    }
+
+    if history != "overdue" { world.run(summer, 25, luck) }
+    world.run(summer, 15, 0)
+    expect world.landing?.from == :sun and world.age == 0
+    arrivals[Int(world.weather)] += 1
+  }
+
+  expect arrivals == [80, 12, 5, 3, 0]
 }
 
 test "only a storm thunders" {

@@ -1,5 +1,6 @@
 // The weather as it happens.
 import ../rules/weather { Weather }
+import ../rules/wheel { draws }
 import ../rules/world { World }
 import ../rules/yard { ticks_per_second }
 import ./preferences
@@ -58,10 +59,20 @@ fn spin_if_due() {
 }
 
 pub fn spin_now() {
-  claim before World.start_spin(_, slot) { last Random.below(100) returned drawn and slot == drawn }
-  claim identical(@world.yard, old @world.yard)
+  claim before World.start_spin(_, aim) {
+    last Random.below(draws) returned drawn and aim == :change(drawn)
+  }
 
-  @world.start_spin(Random.below(100))
+  claim if old @world.spin is none {
+    @world.spin?.aim is some(:change(_))
+  } else {
+    identical(@world, old @world)
+  }
+
+  claim identical(@world.yard, old @world.yard)
+  claim workshop.save never called
+
+  @world.start_spin(:change(Random.below(draws)))
 }
 
 pub fn summon(chosen: Weather) {

@@ -40,7 +40,7 @@ pub view Spinner() {
           <Disc
             weather={outdoors.weather}
             wheel={workshop.climate.wheel(outdoors.weather)}
-            stop={outdoors.world.spin?.slot}
+            stop={outdoors.world.spin?.slot(workshop.climate, outdoors.weather)}
           />
         </g>
       }

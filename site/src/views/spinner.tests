@@ -42,6 +42,51 @@ test "the weather that comes is the wedge that stopped under the pointer" {
   }
 }
 
+test "Spin now brings wind every time from a wheel of sun and wind" {
+  set_time_limit(120s)
+  tab = open_tab("/")
+  tab.type("Climate", "Two fates")
+  for _ in 0..=20 {
+    tab.click("Spin now")
+    wait(3s)
+    expect words(tab) == "It lands on wind"
+    slot = slot_on_top(tab) else panic("the spinner has no rotation")
+    expect 50.0 < slot < 100.0
+    tab.click("Skip to sun")
+  }
+}
+
+test "Spin now works in Just the view, and the new weather gets a full spell" {
+  tab = open_tab("/")
+  tab.type("Climate", "Two fates")
+  tab.type("Length of storm", "3")
+  tab.click("Skip to drizzle")
+  tab.click("Just the view")
+  tab.click("Spin now")
+  wait(2900ms)
+  expect words(tab) == "Spinning…"
+  wait(100ms)
+  expect words(tab) == "It lands on storm"
+  wait(56_900ms)
+  expect words(tab) == "Storm · spins in 0:01"
+  wait(3s)
+  expect words(tab) == "Spinning…"
+  wait(100ms)
+  expect words(tab).starts_with("It lands on")
+}
+
+test "Spin now on a wheel with no way out brings a full spell of the same weather" {
+  tab = open_tab("/")
+  tab.type("Climate", "Two fates")
+  tab.click("Skip to snow")
+  wait(10s)
+  tab.click("Spin now")
+  wait(3s)
+  expect words(tab) == "It lands on snow"
+  wait(2s)
+  expect words(tab) == "Snow · spins in 0:15"
+}
+
 test "skipping to a weather calls off a spin" {
   tab = open_tab("/")
   tab.click("Spin now")
