@@ -50,6 +50,7 @@ pub view Spinner() {
       <p id="spin-caption">{caption()}</p>
       <button
         class="small"
+        data-tip="Spin for a change of weather"
         aria-disabled={outdoors.world.spin is not none}
         on.click={outdoors.spin_now()}
       >

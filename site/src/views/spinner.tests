@@ -1,4 +1,4 @@
-import test_tabs { BrowserTab, css, open_tab, wait }
+import test_tabs { BrowserTab, css, open_tab, role, wait }
 import ../reading { current_wheel, open_with, set_lengths, wheel }
 
 with test_tabs
@@ -85,6 +85,15 @@ test "Spin now on a wheel with no way out brings a full spell of the same weathe
   expect words(tab) == "It lands on snow"
   wait(2s)
   expect words(tab) == "Snow · spins in 0:15"
+}
+
+test "Spin now has a tip, and keeps its name" {
+  tab = open_tab("/")
+  if each(true, false) { tab.click("Just the view") }
+  tab.hover("Spin now")
+  wait(1s)
+  expect tab.texts(role(:tooltip)) == ["Spin for a change of weather"]
+  expect tab.count(role(:button, "Spin now")) == 1
 }
 
 test "skipping to a weather calls off a spin" {
