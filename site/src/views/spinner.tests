@@ -1,5 +1,5 @@
-import test_tabs { BrowserTab, css, open_tab, role, wait }
-import ../reading { current_wheel, open_with, set_lengths, wheel }
+import test_tabs { BrowserTab, becomes_true, css, open_tab, role, wait }
+import ../reading { current_wheel, lengths, odds_after, open_with, set_lengths, wheel }
 
 with test_tabs
 
@@ -29,9 +29,11 @@ fn slot_on_top(tab: BrowserTab) -> F64? {
 test "the weather that comes is the wedge that stopped under the pointer" {
   set_time_limit(120s)
   tab = open_tab("/")
+  tab.type("One beat is", "8 seconds")
+  is_pressed = each(true, false)
   for _ in 0..20 {
-    tab.click("Spin now")
-    wait(3100ms)
+    if is_pressed { tab.click("Spin now") }
+    wait(if is_pressed { 3100ms } else { 8s })
     slot = slot_on_top(tab) else panic("the spinner has no rotation")
     (_, name) = [
       (40.0, "sun"), (58.0, "wind"), (88.0, "drizzle"), (93.0, "storm"), (100.0, "snow"),
@@ -85,6 +87,135 @@ test "Spin now on a wheel with no way out brings a full spell of the same weathe
   expect words(tab) == "It lands on snow"
   wait(2s)
   expect words(tab) == "Snow · spins in 0:15"
+}
+
+test "if the wheel is repainted as it turns, Spin now still stops on another weather" {
+  tab = open_tab("/")
+  tab.type("Climate", "Clockwork")
+  tab.click("Spin now")
+  wait(each(1s, 2900ms))
+  tab.type("Sun after sun", "99")
+  expect slot_on_top(tab)?.is_near(99.5, 0.001) == true
+  expect becomes_true(2100ms, () => words(tab) == "It lands on wind")
+  expect slot_on_top(tab)?.is_near(99.5, 0.001) == true
+}
+
+test "Spin now changes neither where nor when a turning wheel stops" {
+  tab = open_tab("/")
+  tab.type("Climate", "Long summer")
+  if each(true, false) { tab.click("Spin now") } else { wait(17s) }
+  slot = slot_on_top(tab) else panic("the spinner has no rotation")
+  for pause in [1s, 1900ms] {
+    wait(pause)
+    tab.press_in("Spin now", "enter")
+    expect words(tab) == "Spinning…" and slot_on_top(tab) == slot
+  }
+
+  wait(100ms)
+  expect words(tab).starts_with("It lands on") and slot_on_top(tab) == slot
+}
+
+test "Spin now changes no wedge, length or share, and makes no step for Undo" {
+  tab = open_tab("/")
+  tab.type("Climate", "Rainy afternoon")
+  tab.click("Skip to drizzle")
+  tab.click("Spin now")
+  for pause in [1s, 2s] {
+    wait(pause)
+    expect tab.value("Climate") == "rainy" and lengths(tab) == "9 2 15 1 6"
+    expect odds_after(tab, :drizzle) == "35 10 30 20 5"
+    expect tab.texts(css(".forecast .figure")) == ["35.1%", "3.5%", "52.2%", "1.6%", "7.7%"]
+  }
+
+  tab.click("Undo")
+  expect tab.value("Climate") == "changeable" and tab.is_disabled("Undo")
+}
+
+// `start` leaves the wheel just starting to turn. Over many such spins, each weather has to come
+// within three standard deviations of its odds, which for odds of zero means never. The rules'
+// tests count the exact odds.
+fn expect_odds(tab: BrowserTab, odds: [Int; 5], start: fn()) {
+  spins = 60
+  var landings = List<Text>()
+  for _ in 0..spins {
+    start()
+    expect words(tab) == "Spinning…"
+    wait(2900ms)
+    expect words(tab) == "Spinning…"
+    wait(100ms)
+    landings.push(words(tab))
+  }
+
+  expect landings.all(landing => landing.starts_with("It lands on"))
+  for i, weather in Weather.all {
+    chance = F64(odds[i]) / F64(odds.sum())
+    count = landings.count(landing => landing == "It lands on {weather.name}")
+    expect (F64(count) - F64(spins) * chance).abs()
+      <= 3.0 * (F64(spins) * chance * (1.0 - chance)).sqrt()
+  }
+}
+
+fn go_back_to(tab: BrowserTab, weather: Weather) {
+  if current_wheel(tab) != "After {weather.name}" { tab.click("Skip to {weather.name}") }
+}
+
+test "under Spin now, the other weathers keep their odds relative to one another" {
+  set_time_limit(120s)
+  tab = open_tab("/")
+  tab.type("Climate", "Rainy afternoon")
+  expect_odds(tab, [35, 10, 0, 20, 5], () => {
+    go_back_to(tab, :drizzle)
+    tab.click("Spin now")
+  })
+}
+
+test "Spin now finds thin wedges in one spin, on the wheel as it was painted" {
+  set_time_limit(120s)
+  tab = open_with("97.1.2.0.0-0.0.100.0.0-0.0.0.100.0-0.0.0.0.100-100.0.0.0.0")
+  painted = tab.attribute(css(".disc [data-weather=sun] > .wedge"), "d") else panic("it has no sun")
+  expect_odds(tab, [0, 1, 2, 0, 0], () => {
+    go_back_to(tab, :sun)
+    tab.click("Spin now")
+    expect odds_after(tab, :sun) == "97 1 2 0 0"
+    expect tab.attribute(css(".disc [data-weather=sun] > .wedge"), "d") == painted
+  })
+}
+
+test "a spin that comes by itself can bring the same weather, despite a press as it turns" {
+  set_time_limit(120s)
+  tab = open_tab("/")
+  tab.type("Climate", "Long summer")
+  expect_odds(tab, [80, 12, 5, 3, 0], () => {
+    go_back_to(tab, :sun)
+    wait(17s)
+    tab.press_in("Spin now", "enter")
+  })
+}
+
+test "a spin that's overdue can bring the same weather" {
+  set_time_limit(120s)
+  tab = open_tab("/")
+  tab.type("Climate", "Long summer")
+  expect_odds(tab, [80, 12, 5, 3, 0], () => {
+    go_back_to(tab, :sun)
+    tab.type("Length of sun", "3")
+    wait(30s)
+    tab.type("Length of sun", "1")
+  })
+}
+
+test "a Spin now that's called off by a skip leaves the next spin alone" {
+  set_time_limit(240s)
+  tab = open_tab("/")
+  tab.type("Climate", "Two fates")
+  expect_odds(tab, [0, 0, 75, 25, 0], () => {
+    go_back_to(tab, :sun)
+    tab.click("Spin now")
+    wait(1s)
+    tab.click("Skip to drizzle")
+    expect words(tab) == "Drizzle · spins in 0:17"
+    wait(17s)
+  })
 }
 
 test "Spin now has a tip, and keeps its name" {
