@@ -60,12 +60,25 @@ and Redo work again afterward, is only tested.
 
 **A wedge of zero is never chosen.**
 
-- Proved: each wedge covers as many of the hundred slots as its size. A spin's slot is drawn afresh
-  from all hundred, and it brings the weather that the current wheel has there when it stops. The
-  arcs that a wheel is drawn from have that same weather at each slot, except under a stroke, whose
-  paint is drawn where you put it and spun as if it had been gathered.
+- Proved: each wedge covers as many of the hundred slots as its size. A spin that comes by itself,
+  even an overdue one, has its slot drawn afresh from all hundred. Every spin brings the weather
+  that the current wheel has at its slot when it stops. The arcs that a wheel is drawn from have
+  that same weather at each slot, except under a stroke, whose paint is drawn where you put it and
+  spun as if it had been gathered.
 - Only tested: that the page spins the wheels that it shows, and that the picture stops on the right
   slot. The browser's random numbers are taken to be fair.
+
+**Spin now brings a different weather, if the wheel has one.**
+
+- Proved: it brings the same weather again just when that weather fills its own wheel as it stops.
+  Otherwise each other weather's chance is its wedge's share of the other wedges, to within one in a
+  trillion. Both hold however the wheel is repainted as it turns.
+- Proved: a press starts one spin of the usual length, or leaves a spin that's turning just as it
+  was. It saves no change to your wheels or lengths, and the next spin that comes by itself goes by
+  the whole wheel again.
+- Only tested: that the button makes that press, in Just the view too, and has its tip. So is that
+  the wheel stays on show as you painted it, and that a press makes no step for Undo and leaves the
+  forecast alone.
 
 **A spell that's left alone lasts exactly its weather's length times the beat.**
 
@@ -154,7 +167,8 @@ has yet judged the mix by ear.
 - If the present weather fills its own wheel, Spin now has no other wedge to stop on, and a wedge of
   zero is never chosen. So the wheel spins, and brings a full spell of the same weather.
 - If you change the wheel while Spin now is turning it, the spin goes by the wheel as it is when it
-  stops. It passes over the present weather's new wedge, and the others have their new odds.
+  stops. It passes over the present weather's new wedge, and the others have their new odds. So the
+  picture may jump as you change that wedge.
 - Skipping to a weather isn't a spin, so it ignores the odds, and can get you out of a trap. The
   present weather's button says Now, and isn't a skip, so it doesn't start the spell again.
 - A browser may wake a hidden tab only once a minute if it's muted or very quiet. The weather then
