@@ -72,7 +72,7 @@ and Redo work again afterward, is only tested.
 
 - Proved: it brings the same weather again just when that weather fills its own wheel as it stops.
   Otherwise each other weather's chance is its wedge's share of the other wedges, to within one in a
-  trillion. Both hold however the wheel is repainted as it turns.
+  trillion. Both go by the wheel as it is when it stops, even if it was repainted as it turned.
 - Proved: a press starts one spin of the usual length, or leaves a spin that's turning just as it
   was. It saves no change to your wheels or lengths, and the next spin that comes by itself goes by
   the whole wheel again.

@@ -1,7 +1,7 @@
 // The weather as it happens.
 import ../rules/weather { Weather }
 import ../rules/wheel { draws }
-import ../rules/world { World }
+import ../rules/world { World, spin_seconds }
 import ../rules/yard { ticks_per_second }
 import ./preferences
 import ./workshop
@@ -63,8 +63,11 @@ pub fn spin_now() {
     last Random.below(draws) returned drawn and aim == :change(drawn)
   }
 
+  // A press starts a whole spin for a change, unless the wheel is already turning.
   claim if old @world.spin is none {
-    @world.spin?.aim is some(:change(_))
+    @world.spin is some(spin)
+      and spin.aim is :change(_)
+      and spin.ticks_left == spin_seconds * ticks_per_second
   } else {
     identical(@world, old @world)
   }
