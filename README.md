@@ -40,9 +40,15 @@ It's written in Stet, whose pages are experimental. It has only been tried in Ch
 
 ## The rules that it keeps
 
-A proof is about calls that return. That the page never panics is only tested. The proofs count time
-in ticks, and that the page makes five of those a second is only tested too. The proofs about what
-the page itself does rest on Stet's experimental model of a page.
+A rule that's *proved* holds for every input. One that's *checked on every call* is tested as the
+page runs, and an answer that fails isn't shown. All the proofs share these limits:
+
+- They're about what a step does, such as a spin, a skip or a forecast. It's only tested that the
+  page takes the right step at the right time, and goes by the wheels, lengths and beat on show.
+- They count time in ticks. It's only tested that the page makes five ticks a second.
+- They don't cover a step that crashes or never ends. It's only tested that none does.
+- They take the browser's random numbers to be fair, and rely on Stet's experimental model of a
+  page.
 
 **Each wheel's wedges total exactly one hundred.** This is proved of every wheel, however it was
 made. Saved or linked wheels that don't add up are refused. It's also proved that resizing one wedge
@@ -50,44 +56,43 @@ keeps the others in proportion, as nearly as whole slots allow, and never swaps 
 Which slots a stroke paints is only tested, as are taking a stroke back, and that no other wedge
 grows as a slider goes up.
 
-**Your own wheels and lengths aren't replaced unasked.** It's proved that a link or a ready-made
-climate takes their place only after a yes. Telling yours from a ready-made climate is only tested,
-as are saving, links and Undo.
+**Your own wheels and lengths aren't replaced unasked.** It's proved that the step that swaps in a
+link or a ready-made climate replaces yours only after a yes. It's only tested that they can't get
+in another way, and that the page can tell yours from a ready-made climate. Saving, links and Undo
+are only tested too.
 
 **No key changes your wheels or lengths while they're put away.** It's proved that the page's
-handler for keys saves no change to them then. That no key gets to them another way, and that Undo
-and Redo work again afterward, is only tested.
+shortcuts save no change to them then. It's only tested that no key gets to them another way, and
+that Undo and Redo work again afterward.
 
 **A wedge of zero is never chosen.**
 
-- Proved: each wedge covers as many of the hundred slots as its size. A spin that comes by itself,
-  even an overdue one, has its slot drawn afresh from all hundred. Every spin brings the weather
-  that the current wheel has at its slot when it stops. The arcs that a wheel is drawn from have
-  that same weather at each slot, except under a stroke, whose paint is drawn where you put it and
-  spun as if it had been gathered.
-- Only tested: that the page spins the wheels that it shows, and that the picture stops on the right
-  slot. The browser's random numbers are taken to be fair.
+- Proved: a wheel has a hundred slots, and each wedge covers as many as its size. Every spin stops
+  at a slot, and brings the weather that the current wheel has there at that moment.
+- Proved: an ordinary spin is equally likely to stop at any of the hundred slots.
+- Proved: a wheel is laid out for drawing with each weather in the slots that bring it. The
+  exception is a stroke that's under way, whose paint shows where you put it.
+- Only tested: that every spin that comes by itself, even an overdue one, is an ordinary spin and
+  not a Spin now, and that the picture stops on the right slot.
 
 **Spin now brings a different weather, if the wheel has one.**
 
-- Proved: it brings the same weather again just when that weather fills its own wheel as it stops.
-  Otherwise each other weather's chance is its wedge's share of the other wedges, to within one in a
-  trillion. Both go by the wheel as it is when it stops, even if it was repainted as it turned.
-- Proved: a press starts one spin of the usual length, or leaves a spin that's turning just as it
-  was. It saves no change to your wheels or lengths, and the next spin that comes by itself goes by
-  the whole wheel again.
-- Only tested: that the button makes that press, in Just the view too, and has its tip. So is that
-  the wheel stays on show as you painted it, and that a press makes no step for Undo and leaves the
-  forecast alone.
+- Proved: it brings a different weather unless the present one fills its own wheel. The others keep
+  their odds relative to one another, to within one in a trillion. If you repaint the wheel as it
+  turns, this holds for the wheel as it is when it stops.
+- Proved: a press starts one spin of the usual length, and does nothing if the wheel is already
+  turning. It saves no change to your wheels or lengths.
+- Only tested: that the button has its tip and works in Just the view, that the wheel stays on show
+  as you painted it, and that a press makes no step for Undo and leaves the forecast alone.
 
 **A spell that's left alone lasts exactly its weather's length times the beat.**
 
-- Proved: it lasts just that many ticks, including its spin, and every spin's result or skip begins
-  a full one. The compiler checks that nothing else asks for a new spell.
+- Proved: it lasts just that long, including its spin, and every spin's result or skip begins a full
+  spell.
 - Proved: under a new length or beat, the time that has passed counts, an overdue spin starts by the
-  next tick, and one that's turning finishes. The yard gets one tick at a time, whatever the length.
-- Only tested: that the page goes by the lengths and the beat that it shows, that an overdue spin
-  doesn't even wait for that tick, and the times on the cards and in the countdown.
+  next tick, and one that's turning finishes. Lengths don't change the yard's speed.
+- Only tested: that the page never skips or spins early unless you ask, that an overdue spin doesn't
+  even wait for the next tick, and the times on the cards and in the countdown.
 
 **Gutters drip only with water they've collected.**
 
@@ -95,25 +100,25 @@ and Redo work again afterward, is only tested.
   than the snow held. Each drop is still in it, has dripped or has overflowed, and only what doesn't
   fit overflows. Each gets its turn to drip at every tick, and with no more water coming, it drips
   dry. A spin or a skip leaves the whole yard as it was.
-- Proved: a cue for the synthesizer has each gutter's true count of drips. The synthesizer starts a
-  gutter's sound just when that count has risen, never more often than it rose, and not for drips
-  before its first cue. The compiler checks that nothing else in the page asks for those two sounds.
-- Only tested: that the page passes each cue on, that a sound once started is played once, and that
-  the right drips are drawn.
+- Proved: each report for the synthesizer has the gutters' true counts of drips. It starts a drip's
+  sound when a count has risen, at most once for each drip, and never for drips from before it
+  began. The compiler checks that nothing else in the page asks for those sounds.
+- Only tested: that each report reaches the synthesizer, that a sound once started is played once,
+  and that the right drips are drawn.
 
 **The forecast gives the true long-run shares of the time for the wheels and lengths, allowing for
 weather that can't be reached.**
 
 - Proved: the page finds exactly the weather that can be reached from the current one, and any other
   has a share of zero.
-- Proved: it finds every trap, of one weather or of several, once each, and nothing else. So it
-  finds none just when every weather leads to every other.
+- Proved: it finds every trap, once each, and nothing else. A trap is a weather, or a round of two
+  to four, that the wheels can never leave. If it finds none, every weather leads to every other.
 - Checked on every call: each share of the time fits the wheels and the lengths. It's proved that
-  only a true long-run share passes that check, with one ending or several. rules/long_time.stet
-  says what a true share of the time is.
-- Checked on every call: the shares of the spells, which give the endings' chances, would be the
-  same after one more spin, and follow from the current weather. It's proved that only the true ones
-  pass those checks. rules/long_run.stet says what they are, and lengths have no part in that.
+  only a true long-run share passes that check, however many traps the wheels could end in.
+  rules/long_time.stet says what a true share of the time is.
+- Checked on every call: each weather's share of the spells fits the wheels and the current weather.
+  Those shares give the chance of ending in each trap, whatever the lengths. It's proved that only
+  the true ones pass, as rules/long_run.stet defines them.
 - Proved: a stay is a spell's time divided by the chance that its wheel leads out, and times an hour
   are the weather's share of an hour divided by that. Each is rounded just once, with halves up. A
   weather has neither figure if it fills its own wheel.
@@ -123,8 +128,8 @@ weather that can't be reached.**
 
 **Birds return after a quiet spell.** It's proved that a storm clears them off, and that after wind
 or rain none returns until there have been twelve seconds on end of sun or snow. It's also proved
-that they then come one at a time, so that at least one is there by then, and all five by 28
-seconds. That just those birds are drawn and heard is only tested.
+that at least one is there after those twelve seconds, and all five after 28. It's only tested that
+just those birds are drawn and heard.
 
 **Snow muffles the scene.** This is only tested, like the rest of the sound, by measuring what the
 synthesizer makes.
