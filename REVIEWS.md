@@ -1,5 +1,63 @@
 # Reviews
 
+## 2027-01-08, second review, of 3994fcd
+
+Two more bugs. The code hasn't changed since the first review, below, so its bug and its questions
+still stand. This one looked where that didn't: at the sound, the scene, the keyboard and long use.
+
+### Bug: after one failed download, Listen stays dead and blames the browser
+
+- **Input.** Open the page and let it load. Have the server drop every request, as when a train goes
+  into a tunnel, and press Listen for the first time. Bring the server back, and press Listen again.
+- **Right answer.** The second press brings sound, since nothing is wrong any more. README.md says
+  that Listen starts the sound, and that the page says why if it's refused. So the first press
+  should say that something couldn't be loaded.
+- **What it did.** The first press said "This browser can’t make the sound. It needs Web Audio, on
+  an https page." So did all three presses with the server back, the last over a minute later. They
+  made no sound, and asked the server for nothing. After a reload, the same browser played at the
+  first press. But the notice gives a reader no reason to try that, and a reload loses Undo.
+- Once there has been sound, Mute and Listen work with the server down.
+
+### Bug: on coming back to the tab, lightning strikes in sunshine and empty gutters drip
+
+- **Input.** With reduced motion off, open
+  `?wheels=100.0.0.0.0-0.100.0.0.0-0.0.100.0.0-100.0.0.0.0-0.0.0.0.100`. Press Listen, skip to
+  storm, and go at once to another tab. Come back after three minutes. The storm lasts 20 seconds,
+  and sun follows for good. Thunder comes by chance, and about one such storm in thirteen has none.
+- **Right answer.** A dry, sunny yard, with no lightning and no drips. The storm ended 160 seconds
+  ago, and the gutters ran dry over a minute ago. SPEC.md has gutters drip only with water they've
+  collected, and README.md says that the weather goes on while you read in another tab.
+- **What it did.** As the tab came back, the sky flashed and a bolt of lightning came down beside
+  the sun. Two drips fell from each gutter, while the gauges said "0 drops" and "dry". It's over in
+  about a second, but reading in another tab is what the page is for.
+- With the tab in view until the gutters were dry, lightning came only in the storm, and leaving and
+  coming back afterward showed nothing wrong.
+
+### For the owner to decide
+
+- **Trying a friend's link can cost you your own wheels.** README.md names this gap. Make your own
+  wheels, open a link in a new tab, choose "Use the link’s", and close that tab. The first tab now
+  has the link's wheels too, and its Undo is empty, so yours are gone. The page did ask, but a
+  reader may expect the first tab to keep them. Should the question say so, or the page keep a copy?
+
+### What I tried
+
+All of this was on the built page, in headless Chromium. Nobody has yet listened by ear.
+
+- **The sound, measured:** nearly seven minutes at full volume, through every weather, a thaw and a
+  storm on deep snow. It had no gaps once it had begun, and never clipped, with a peak of 0.95. Deep
+  snow took a storm's average pitch from about 2,200 Hz to 550, and it came back as the snow melted.
+- **The yard:** gutters dripped on after rain and filled in a thaw, and wind took snow without
+  filling them. Birds left in wind and storm, and came back in sun and snow.
+- **Long use:** 200 rounds of Mute and Listen, 24 hours of weather on a hurried clock, and 200 trips
+  to Just the view. The sound had no gaps after the rounds or during the hours, and the page's heap
+  stayed under 5 MB.
+- **The keyboard:** the order of Tab, the Climate list and its dialog, and Undo with Caps Lock and
+  with emulated Russian, Greek, Hebrew and German keys.
+- **The picture:** eight presses of Spin now, frame by frame, in which the wheel never ran backward
+  or jumped as it landed. Also forced colors, large type, and Just the view on a phone both ways up.
+- The issue left out the check of what README.md calls proved.
+
 ## 2027-01-08, of 4849e78
 
 One bug, on touch screens. None found in Spin now, the forecast or the wheels' totals.
