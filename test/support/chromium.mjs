@@ -97,6 +97,9 @@ export async function openTab(test, preload) {
       return result.value;
     },
 
+    // Sends one of DevTools' commands to this tab.
+    command: (method, params) => send(method, params, sessionId),
+
     hide: () => send("Target.createTarget", { url: "about:blank" }),
   };
 }
