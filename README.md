@@ -21,6 +21,8 @@ It's written in Stet, whose pages are experimental. It has only been tried in Ch
   sound returns at one press, or when the browser restarts it. If it's refused, the page says why.
 - To resize wedges, drag a wheel's pegs, or choose a paint pot and sweep round a wheel, or use the
   sliders, which also take the arrow keys. Escape takes back a stroke, and Ctrl+Z or ⌘Z undoes one.
+- A touch that scrolls the page changes nothing, even if it begins on a slider. A finger moves a
+  slider by a sideways drag or a tap. On a wheel itself, it paints and doesn't scroll.
 - The slider at the foot of each card gives its weather a length, from 1 to 30 beats, and **One beat
   is** sets the beat. A spell lasts its length times the beat, including the closing three-second
   spin. Try the climate "Rainy afternoon".
@@ -64,6 +66,9 @@ are only tested too.
 **No key changes your wheels or lengths while they're put away.** It's proved that the page's
 shortcuts save no change to them then. It's only tested that no key gets to them another way, and
 that Undo and Redo work again afterward.
+
+**Scrolling changes nothing.** This is only tested, by swiping from every control on Chromium's
+emulated touch screen. No real phone has been tried.
 
 **A wedge of zero is never chosen.**
 
@@ -161,6 +166,8 @@ has yet judged the mix by ear.
 - A slider leaves other wedges of zero at zero, unless all four are, when they grow evenly.
 - A slide of a wedge or a length lasts until you let go of the slider or move the focus on. It's one
   step for Undo, and going back within it brings back any wedges that it squeezed out.
+- A tap moves a slider when the finger lifts. One that stops the page as it coasts is part of the
+  scroll, and moves nothing.
 - The page keeps one climate, and Undo lasts until you reload or another tab changes it.
 - A length takes effect as its slider moves, so sliding it down past the time that has gone starts
   the spin, even if you then slide it back.
@@ -190,7 +197,7 @@ has yet judged the mix by ear.
 In site/src, rules/ has the wheels, the forecast and the yard, and audio/ has the synthesizer.
 Neither knows about the page. state/ has the page's vars, scene/ draws the cottage, and views/ has
 the controls. The scripts in test/ are JavaScript, since a page test can't hear the audio thread,
-and its timers are never held back.
+its timers are never held back, and its page never coasts.
 
 It uses Stet's look, icons, toasts, tooltips, dialog, shortcuts and extra/undo. It leaves out
 extra/data_table, since the forecast is a chart of five bars with nothing to sort or filter, and

@@ -9,7 +9,7 @@
 }
 
 button { min-width: 6.2rem; font-size: 1rem; font-weight: 700; }
-input { flex: 1; width: 3rem; min-width: 3rem; }
+.volume { flex: 1; width: 3rem; min-width: 3rem; }
 
 @media (max-width: 44rem) {
   .listen { flex-wrap: wrap; max-width: 11rem; padding: 0.4rem; }

@@ -1,6 +1,7 @@
 import icons { Icon }
 import ../state/preferences
 import ../state/speaker
+import ./slider { Slider }
 
 pub view ListenControls() {
   <div class="listen">
@@ -12,13 +13,13 @@ pub view ListenControls() {
       }
     </button>
     <Icon name={icons.volume_2}/>
-    <input
-      type="range"
+    <Slider
+      class="volume"
       min="0"
       max="100"
       aria-label="Volume"
-      value={preferences.volume}
-      on.input={preferences.set_volume(value)}
+      level={preferences.volume}
+      on.slide={preferences.set_volume(value)}
     />
   </div>
 }

@@ -43,13 +43,13 @@ h2 { margin: 0; font-size: 1.05rem; font-family: var(--font-heading); white-spac
   line-height: 1.2;
 }
 
-.length input { grid-column: 1 / -1; }
+.length .track { grid-column: 1 / -1; }
 
 b { text-align: end; font-variant-numeric: tabular-nums; }
 .slider.zero { color: var(--faint); }
 
 /* The look's sliders are all one color, and these each take their weather's. */
-input {
+.track {
   width: 100%;
   height: 1.5rem;
   min-height: 0;
@@ -57,13 +57,13 @@ input {
   background: linear-gradient(to right, var(--paint) var(--filled), #414e63 0) center / 100% 3px no-repeat;
 }
 
-input::-webkit-slider-runnable-track { height: 12px; background: none; }
-input::-webkit-slider-thumb { width: 12px; height: 12px; margin: 0; border: 0; background: var(--paint); box-shadow: none; }
-input::-moz-range-track, input::-moz-range-progress { background: none; }
-input::-moz-range-thumb { width: 12px; height: 12px; border: 0; background: var(--paint); }
+.track::-webkit-slider-runnable-track { height: 12px; background: none; }
+.track::-webkit-slider-thumb { width: 12px; height: 12px; margin: 0; border: 0; background: var(--paint); box-shadow: none; }
+.track::-moz-range-track, .track::-moz-range-progress { background: none; }
+.track::-moz-range-thumb { width: 12px; height: 12px; border: 0; background: var(--paint); }
 
 @media (max-width: 74.99rem) {
   .wheel-card { grid-template-columns: 1fr 1.15fr; align-items: center; column-gap: 0.5rem; }
   header { grid-column: 1 / -1; }
-  input { height: 1.9rem; }
+  .track { height: 1.9rem; }
 }

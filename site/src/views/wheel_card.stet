@@ -9,6 +9,7 @@ import ../state/outdoors
 import ../state/preferences
 import ../state/workshop
 import ./face { Face, Hub }
+import ./slider { Slider }
 
 pub view WheelCard(weather: Weather) {
   live is_current = outdoors.weather == weather
@@ -77,17 +78,15 @@ view WedgeSlider(from: Weather, to: Weather) {
 
   <div class="slider" class.zero={@size == 0} data-weather={to.name}>
     <span>{to.label}</span>
-    <input
-      type="range"
+    <Slider
+      class="track"
       min="0"
       max="100"
       aria-label="{to.label} after {from.name}"
       style.--filled="{@size}%"
-      value={@size}
-      on.input={workshop.resize(from, to, value)}
-      on.pointerup={workshop.end_slide(from, to)}
-      on.pointercancel={workshop.end_slide(from, to)}
-      on.blur={workshop.end_slide(from, to)}
+      level={@size}
+      on.slide={workshop.resize(from, to, value)}
+      on.release={workshop.end_slide(from, to)}
     />
     <b>{@size}</b>
   </div>
@@ -101,18 +100,16 @@ view LengthSlider(weather: Weather) {
   <div class="length">
     <span>"Lasts {@beats}"</span>
     <b>{@time}</b>
-    <input
-      type="range"
+    <Slider
+      class="track"
       min="1"
       max={longest_length}
       aria-label="Length of {weather.name}"
       aria-valuetext="{@beats}, {@time}"
       style.--filled="{100 * (@length - 1) / (longest_length - 1)}%"
-      value={@length}
-      on.input={workshop.set_length(weather, value)}
-      on.pointerup={workshop.end_length_slide(weather)}
-      on.pointercancel={workshop.end_length_slide(weather)}
-      on.blur={workshop.end_length_slide(weather)}
+      level={@length}
+      on.slide={workshop.set_length(weather, value)}
+      on.release={workshop.end_length_slide(weather)}
     />
   </div>
 }
