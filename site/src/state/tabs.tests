@@ -1,0 +1,133 @@
+// All of a browser's tabs share one climate, and each has its own Undo.
+import random
+import test_tabs { open_tab }
+import ../reading { lengths, odds_after }
+
+with test_tabs
+
+// The sun's length stands for the climate. It has few values, so that tabs often come back to one.
+type Deed = slide_to(Int) | undo | redo | reload
+
+table deed_for(roll: Int) -> Deed {
+  0..=7   => :slide_to(1 + roll % 4)
+  8..=13  => :undo
+  14..=18 => :redo
+  else    => :reload
+}
+
+// One tab's Undo, as README.md gives it.
+data Model {
+  earlier: List<Int> = [],
+  later: List<Int> = [],
+  is_sliding: Bool = false,
+  // While the latest step is other tabs', this has what could be redone before it.
+  later_before_others: List<Int>? = none,
+}
+
+fn Model.add_step(edit self, before: Int) {
+  @earlier.push(before)
+  @later = []
+}
+
+// Returns the length that the deed leaves.
+fn Model.act(edit self, deed: Deed, length: Int) -> Int {
+  match deed {
+    :slide_to(next) => {
+      if next == length { return length }
+      if not @is_sliding { @add_step(length) }
+      @is_sliding = true
+      @later_before_others = none
+      next
+    }
+    :undo => {
+      @is_sliding = false
+      next = @earlier.pop() else return length
+      @later.push(length)
+      @later_before_others = none
+      next
+    }
+    :redo => {
+      @is_sliding = false
+      next = @later.pop() else return length
+      @earlier.push(length)
+      next
+    }
+    :reload => {
+      self = Model {}
+      length
+    }
+  }
+}
+
+fn Model.hear_of(edit self, before: Int, after: Int) {
+  @is_sliding = false
+  match @later_before_others {
+    none => {
+      @later_before_others = @later
+      @add_step(before)
+    }
+    some(later) => if @earlier.last() == after {
+      _ = @earlier.pop()
+      @later = later
+      @later_before_others = none
+    }
+  }
+}
+
+test "whatever three tabs do in turn, each one's Undo and Redo match a model" {
+  set_time_limit(120s)
+  tabs = [open_tab("/"), open_tab("/"), open_tab("/")]
+  var models = List.filled(3, Model {}), length = 1, rng = random.new(each(1, 2, 3, 4))
+  for _ in 0..100 {
+    (actor, deed) = (rng.below(3), deed_for(rng.below(20)))
+    match deed {
+      :slide_to(next) => tabs[actor].type("Length of sun", "{next}")
+      :undo => tabs[actor].press("ctrl+z")
+      :redo => tabs[actor].press("ctrl+shift+z")
+      :reload => tabs[actor].reload()
+    }
+
+    before = length
+    length = models[actor].act(deed, before)
+    for i, tab in tabs {
+      if i != actor and length != before { models[i].hear_of(before, length) }
+      expect tab.value("Length of sun") == "{length}"
+      expect tab.is_disabled("Undo") == models[i].earlier.is_empty()
+      expect tab.is_disabled("Redo") == models[i].later.is_empty()
+    }
+  }
+
+  for earlier in models[0].earlier.reversed() {
+    tabs[0].press("ctrl+z")
+    expect tabs[0].value("Length of sun") == "{earlier}"
+  }
+}
+
+test "however another tab replaces the wheels that a visit began with, Undo brings them back" {
+  other = open_tab("/")
+  other.type("Sun after wind", "84")
+  other.type("Length of snow", "9")
+  tab = open_tab("/")
+  if each(true, false) { tab.hide() }
+  match each("slider", "undo", "climate", "damage", "erasure") {
+    "slider" => other.type("Sun after wind", "100")
+    "undo" => other.click("Undo")
+    "climate" => {
+      other.type("Climate", "Clockwork")
+      other.click("Replace them")
+    }
+    "damage" => tab.store(:local, "wheels", "\"1.2.3\"")
+    else => tab.store(:local, "wheels", none)
+  }
+
+  tab.show()
+  theirs = (odds_after(tab, :wind), lengths(tab))
+
+  // With nothing to redo, this does nothing.
+  tab.press("ctrl+shift+z")
+  tab.press("ctrl+z")
+  expect odds_after(tab, :wind) == "84 3 5 5 3" and lengths(tab) == "1 1 1 1 9"
+  expect tab.is_disabled("Undo")
+  tab.click("Redo")
+  expect (odds_after(tab, :wind), lengths(tab)) == theirs
+}
