@@ -39,6 +39,9 @@ It's written in Stet, whose pages are experimental. It has only been tried in Ch
 - Your wheels, lengths, beat and volume are saved in the browser, and **Copy a link** shares the
   wheels and lengths. A link or a ready-made climate asks before it replaces wheels or lengths of
   your own. Wheels that were saved or linked without lengths have every length 1.
+- All tabs share one climate, and each has its own Undo, which lasts until you reload. A change
+  from another tab is a step for Undo in this one, after its earlier steps, and Redo brings it back.
+  Changes from other tabs are one step together, until you next change, undo or redo something here.
 
 ## The rules that it keeps
 
@@ -61,7 +64,7 @@ grows as a slider goes up.
 **Your own wheels and lengths aren't replaced unasked.** It's proved that the step that swaps in a
 link or a ready-made climate replaces yours only after a yes. It's only tested that they can't get
 in another way, and that the page can tell yours from a ready-made climate. Saving, links and Undo
-are only tested too.
+are only tested too, as is that Undo can take back whatever another tab does.
 
 **No key changes your wheels or lengths while they're put away.** It's proved that the page's
 shortcuts save no change to them then. It's only tested that no key gets to them another way, and
@@ -168,7 +171,7 @@ has yet judged the mix by ear.
   step for Undo, and going back within it brings back any wedges that it squeezed out.
 - A tap moves a slider when the finger lifts. One that stops the page as it coasts is part of the
   scroll, and moves nothing.
-- The page keeps one climate, and Undo lasts until you reload or another tab changes it.
+- If other tabs change the climate and then change it back, that leaves no step for Undo here.
 - A length takes effect as its slider moves, so sliding it down past the time that has gone starts
   the spin, even if you then slide it back.
 - A link has its lengths before its wheels, as in `?wheels=9_2_15_1_6-40.18.30.5.7-…`, unless

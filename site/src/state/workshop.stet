@@ -16,14 +16,22 @@ data Slide { from: Weather, to: Weather, before: Wheel }
 // A stroke that's under way. It isn't saved until its pointer lifts.
 data Drag { pointer: Int, weather: Weather, stroke: Stroke }
 
-live saved_recipe = storage.slot("wheels", Text(), on.outside_change: forget_history())
+live saved_recipe = storage.slot("wheels", Text(), on.outside_change: end_gestures())
 live saved = read_recipe(@saved_recipe.value) else Preset.changeable.climate()
 
 var slide: Slide? = none
 var length_slide: Weather? = none
 var drag: Drag? = none
 pub var brush: Weather? = none
-pub var history = undo.History<Climate>.new()
+var history = undo.History<Climate>.new()
+
+// The climate as this tab last left it. All that other tabs have done since is one more step for
+// Undo, which joins the history when this tab next changes or undoes something.
+var left_as = @saved
+live is_changed_elsewhere = @saved != @left_as
+
+pub live can_undo = @is_changed_elsewhere or @history.can_undo()
+pub live can_redo = not @is_changed_elsewhere and @history.can_redo()
 
 // The wheels as they're shown, which are the ones that spin and that the forecast is made from.
 pub live climate = match @drag {
@@ -41,7 +49,14 @@ pub fn rim_of(weather: Weather) -> Rim {
   }
 }
 
-fn save(next: Climate) { @saved_recipe.set(write_recipe(next)) }
+fn save(next: Climate) {
+  @saved_recipe.set(write_recipe(next))
+  @left_as = next
+}
+
+fn record_other_tabs() {
+  if @is_changed_elsewhere { @history.record(@left_as) }
+}
 
 fn end_gestures() {
   @slide = none
@@ -51,6 +66,7 @@ fn end_gestures() {
 
 fn set_climate(next: Climate) {
   if next != @saved {
+    record_other_tabs()
     @history.record(@saved)
     save(next)
   }
@@ -75,6 +91,7 @@ pub action offer_wheels(next: Climate, question: Text, accept: Text) {
 
 pub fn undo_change() {
   if @drag is not none { return cancel_stroke() }
+  record_other_tabs()
   var restored = copy @saved
   if @history.undo(edit restored) { save(restored) }
   end_gestures()
@@ -82,13 +99,7 @@ pub fn undo_change() {
 
 pub fn redo_change() {
   var restored = copy @saved
-  if @history.redo(edit restored) { save(restored) }
-  end_gestures()
-}
-
-// Once another tab has changed the wheels, going back here would erase its work.
-fn forget_history() {
-  @history.clear()
+  if @can_redo and @history.redo(edit restored) { save(restored) }
   end_gestures()
 }
 

@@ -18,18 +18,10 @@ pub view Toolbar() {
         </select>
       </label>
       <div class="buttons">
-        <IconButton
-          label="Undo"
-          disabled={not workshop.history.can_undo()}
-          on.click={workshop.undo_change()}
-        >
+        <IconButton label="Undo" disabled={not workshop.can_undo} on.click={workshop.undo_change()}>
           <Icon name={icons.undo_2}/>
         </IconButton>
-        <IconButton
-          label="Redo"
-          disabled={not workshop.history.can_redo()}
-          on.click={workshop.redo_change()}
-        >
+        <IconButton label="Redo" disabled={not workshop.can_redo} on.click={workshop.redo_change()}>
           <Icon name={icons.redo_2}/>
         </IconButton>
         <IconButton label="Copy a link" on.click={links.copy_link()}>
