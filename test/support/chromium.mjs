@@ -13,9 +13,12 @@ function fileAt(path) {
   return join(process.env.SITE, path === "/" ? "index.html" : path);
 }
 
-async function serveSite() {
+// While `network.fault` is set, it answers every request, but for the test's own meter.
+async function serveSite(network) {
   const server = createServer(async (request, response) => {
-    const file = fileAt(new URL(request.url, "http://127.0.0.1").pathname);
+    const path = new URL(request.url, "http://127.0.0.1").pathname;
+    if (network.fault && path !== "/meter.js") return network.fault(response, path);
+    const file = fileAt(path);
     const body = await readFile(file).catch(() => null);
     response.setHeader("content-type", contentTypes[extname(file)] ?? "text/plain");
     response.writeHead(body ? 200 : 404).end(body);
@@ -57,7 +60,8 @@ function connect(chromium) {
 // Opens the page in a new browser, which lasts until the test ends. `preload` runs before the page.
 export async function openTab(test, preload) {
   const program = findChromium();
-  const server = await serveSite();
+  const network = { fault: null };
+  const server = await serveSite(network);
   const profile = await mkdtemp(join(tmpdir(), "wheels-"));
   const flags = [
     "--headless",
@@ -99,6 +103,8 @@ export async function openTab(test, preload) {
 
     // Sends one of DevTools' commands to this tab.
     command: (method, params) => send(method, params, sessionId),
+
+    setNetworkFault: (fault) => (network.fault = fault),
 
     hide: () => send("Target.createTarget", { url: "about:blank" }),
   };
