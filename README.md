@@ -19,6 +19,8 @@ It's written in Stet, whose pages are experimental. It has only been tried in Ch
   the wheels away. The keys for Undo and Redo do nothing until the wheels are back.
 - If the browser stops the sound, as it may for a call, the button goes back to **Listen**. The
   sound returns at one press, or when the browser restarts it. If it's refused, the page says why.
+- If the sound can't be loaded, the button goes back to **Listen**, and the page says to check your
+  connection. Once that's back, one press brings sound, with no reload.
 - To resize wedges, drag a wheel's pegs, or choose a paint pot and sweep round a wheel, or use the
   sliders, which also take the arrow keys. Escape takes back a stroke, and Ctrl+Z or ⌘Z undoes one.
 - A touch that scrolls the page changes nothing, even if it begins on a slider. A finger moves a
@@ -158,6 +160,9 @@ has yet judged the mix by ear.
   seconds, and obeys it, and that one press brings sound from one synthesizer, even if the audio was
   closed. A script plays the browser's part, and no real call has been tried.
 
+**A failed Listen never stops a later one from working.** This is only tested, in Chromium, with a
+browser that refuses and a server that drops requests or answers them wrongly.
+
 ## Choices where the brief is silent
 
 - If the wheels could end in more than one trap, no single set of shares is sure to come true. Each
@@ -192,6 +197,7 @@ has yet judged the mix by ear.
 - The browser gets a second and a half to start the audio, and no answer counts as a refusal. After
   an interruption the button says Listen meanwhile. On a first Listen, or after your own Mute, it
   says Mute at once, and goes back if it's refused.
+- The page waits for the sound to load for as long as the browser does, and says Mute meanwhile.
 - A Listen that was refused still ends your Mute, so the sound comes if the browser starts it later.
 - Each visit starts on a dry, sunny morning with three birds.
 

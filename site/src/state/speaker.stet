@@ -12,7 +12,13 @@ import ./preferences
 // A browser may refuse to start the audio just by never answering.
 const longest_start = 1.5s
 
+const unsupported = "This browser can’t make the sound. It needs Web Audio, on an https page."
+
+const not_loaded =
+  "The sound couldn’t be loaded. Check your connection, and press Listen to try again."
+
 var audio: AudioContext? = none
+var has_loaded_synth = false
 var audio_changes = 0
 var state = Playback.muted
 
@@ -21,7 +27,7 @@ pub live is_listening = @state.is_on()
 live cue = cue_for(outdoors.world, preferences.volume)
 
 pub fn toggle() {
-  if not window.supports("AudioContext") { return give_up() }
+  if not window.supports("AudioContext") { return give_up(unsupported) }
 
   @state = @state.after(:press)
   if @state != :muted { start() }
@@ -46,13 +52,29 @@ action start() {
 // Returns once the sound is playing or muted, or the browser has refused.
 fn resume_audio() {
   context = match @audio {
-    some(open) if open.state != :closed => open
-    else => AudioContext(sample_rate: sample_rate, latency_hint: :playback) catch _ { return }
+    some(open) if open.state != :closed and @has_loaded_synth => open
+    else => new_audio() else return
   }
 
-  @audio = context
   await context.resume() catch _ { return }
   await until @state is :playing | :muted
+}
+
+// Audio that has failed to load the synthesizer never tries again, and it may have failed after the
+// page stopped waiting. So a press replaces any that isn't known to have loaded it.
+fn new_audio() -> AudioContext? {
+  context = AudioContext(sample_rate: sample_rate, latency_hint: :playback) catch _ { return none }
+  if @audio is some(earlier) { close(earlier) }
+  @audio = context
+  @has_loaded_synth = false
+  context
+}
+
+action close(context: AudioContext) {
+  overlap if running
+
+  // This fails if it's already closed.
+  await context.close() catch _ {}
 }
 
 task watch_audio {
@@ -91,9 +113,11 @@ task play {
   restart on @audio_changes
 
   context = @audio else return
+  if not context.supports("audioWorklet") { return give_up(unsupported) }
   (first, seed) = (@cue, u32.wrap(Random.below(1 << 32)))
   var (node, synth) = await sound.keep(context, () => Synth(first, seed), Synth.fill, channels: 2)
-    else return if context.state == :closed { follow_audio() } else { give_up() }
+    else return if context.state == :closed { follow_audio() } else { give_up(not_loaded) }
+  @has_loaded_synth = true
 
   // Loading takes time, and a silent tab's ticks may be late. Starting over from the present leaves
   // the drips and thunder of that time unheard.
@@ -109,10 +133,7 @@ task play {
   }
 }
 
-fn give_up() {
-  toasts.show(
-    "This browser can’t make the sound. It needs Web Audio, on an https page.",
-    kind: :error,
-  )
+fn give_up(reason: Str) {
+  toasts.show(reason, kind: :error)
   @state = :muted
 }
