@@ -1,4 +1,4 @@
-import test_tabs { css, open_tab, wait }
+import test_tabs { BrowserTab, becomes_true, css, open_tab, wait }
 
 with test_tabs
 
@@ -23,4 +23,50 @@ test "snow lies on after it has stopped falling" {
   expect tab.count(css(".flakes.shown")) == 2
   tab.click("Skip to sun")
   expect tab.count(css(".flakes.shown")) == 0 and tab.count(css(".snow-cover[opacity='0.7']")) == 3
+}
+
+// A storm lasts 20 seconds, and then it's sunny for good.
+fn open_in_storm() -> BrowserTab {
+  tab = open_tab("/?wheels=100.0.0.0.0-0.100.0.0.0-0.0.100.0.0-100.0.0.0.0-0.0.0.0.100")
+  tab.click("Skip to storm")
+  tab
+}
+
+fn gutters(tab: BrowserTab) -> Text { tab.texts(css(".gauge dd"))[0] }
+
+test "a storm that passed in a hidden tab isn't shown afterward, but the next one is" {
+  tab = open_in_storm()
+  tab.hide()
+  wait(3m)
+  tab.show()
+  expect tab.name_of(css(".scene")) == "A cottage and its yard in the sun"
+  expect gutters(tab) == "0 drops"
+  always(() => tab.count(css(".lightning, .drip")) == 0, () => wait(2s))
+
+  tab.type("Storm after storm", "100")
+  tab.click("Skip to storm")
+  expect becomes_true(2m, () => tab.count(css(".lightning")) == 1)
+}
+
+test "gutters that are still wet after a hidden storm show just their new drips" {
+  tab = open_in_storm()
+  tab.hide()
+  wait(30s)
+  tab.show()
+  expect tab.count(css(".lightning, .drip")) == 0 and gutters(tab) != "0 drops"
+
+  // Each drip that's drawn from here on is one drop less in the gutters.
+  drops = gutters(tab).cut(' ').0.to_int() else panic("the gauge has no number")
+  var seen = Set<Text>()
+  while gutters(tab) != "0 drops" {
+    wait(200ms)
+    for gutter in ["#roof-gutter", "#porch-gutter"] {
+      newest = css("{gutter} .drip:has(+ rect)")
+      if tab.count(newest) > 0 {
+        seen.add("{gutter} {tab.attribute(newest, "data-number") else ""}")
+      }
+    }
+  }
+
+  expect seen.size == drops and tab.count(css(".lightning")) == 0
 }
