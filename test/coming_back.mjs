@@ -1,8 +1,8 @@
 #!/usr/bin/env node
 // However the sound stops and comes back, none of the weather from before is heard in it.
 import assert from "node:assert/strict";
-import { setTimeout as sleep } from "node:timers/promises";
 import { buttonSays, eventually, isPlaying, listeningTest, stormy } from "./support/listener.mjs";
+import { holdTimers, skipAhead } from "./support/time.mjs";
 
 const suspend = (page) => page.unasked("suspend");
 const resume = (page) => page.unasked("resume");
@@ -47,26 +47,6 @@ const ways = [
   ["a close and a slow start", closeAndStall, (page) => page.run(() => finishLoading())],
   ["a suspension that the page hears of afterward", freeze, thaw],
 ];
-
-// A silent tab that's hidden may go a minute between timers, so the audio can wake before they do.
-async function holdTimers(page) {
-  await page.run(() => {
-    const { setTimeout } = window;
-    const held = [];
-    window.setTimeout = (run, ms, ...rest) => {
-      if (ms > 50) return -held.push(run);
-      return setTimeout(run, ms, ...rest);
-    };
-    window.releaseTimers = () => ((window.setTimeout = setTimeout), held.forEach((run) => run()));
-  });
-  await sleep(500);
-}
-
-const skipAhead = (page, seconds) =>
-  page.run((seconds) => {
-    const now = performance.now.bind(performance);
-    performance.now = () => now() + 1000 * seconds;
-  }, seconds);
 
 for (const [way, stop, bringBack] of ways) {
   listeningTest(`after ${way}, a storm that has passed isn't heard`, async (page) => {

@@ -107,5 +107,7 @@ export async function openTab(test, preload) {
     setNetworkFault: (fault) => (network.fault = fault),
 
     hide: () => send("Target.createTarget", { url: "about:blank" }),
+
+    show: () => send("Target.activateTarget", { targetId }),
   };
 }
