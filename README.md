@@ -17,6 +17,8 @@ It's written in Stet, whose pages are experimental. It has only been tried in Ch
 
 - Press **Listen**. The weather goes on while you read in another tab, and **Just the view** puts
   the wheels away. The keys for Undo and Redo do nothing until the wheels are back.
+- When you come back from another tab, or the device wakes, you see the yard as it is now. No
+  lightning or drip from the time that you were away is shown, and the old weather doesn't fade out.
 - If the browser stops the sound, as it may for a call, the button goes back to **Listen**. The
   sound returns at one press, or when the browser restarts it. If it's refused, the page says why.
 - If the sound can't be loaded, the button goes back to **Listen**, and the page says to check your
@@ -114,7 +116,7 @@ emulated touch screen. No real phone has been tried.
   sound when a count has risen, at most once for each drip, and never for drips from before it
   began. The compiler checks that nothing else in the page asks for those sounds.
 - Only tested: that each report reaches the synthesizer, that a sound once started is played once,
-  and that the right drips are drawn.
+  that the right drips are drawn, and that no drip or lightning from a time away is shown later.
 
 **The forecast gives the true long-run shares of the time for the wheels and lengths, allowing for
 weather that can't be reached.**
@@ -194,6 +196,7 @@ browser that refuses and a server that drops requests or answers them wrongly.
 - A browser may wake a hidden tab only once a minute if it's muted or very quiet. The weather then
   catches up in a jump, and each gutter's drips in that jump are heard as one. After a longer sleep,
   it makes up two minutes at most.
+- If the page stalls for over two seconds while it's in view, that counts as time away.
 - The browser gets a second and a half to start the audio, and no answer counts as a refusal. After
   an interruption the button says Listen meanwhile. On a first Listen, or after your own Mute, it
   says Mute at once, and goes back if it's refused.

@@ -31,10 +31,10 @@ pub view Cottage() {
       <ellipse cy="-26" rx="15" ry="4" fill="#46789f" stroke="#74828f" stroke-width="2"/>
     </g>
     <g id="roof-gutter" transform="translate(536 656)">
-      <Trough gutter={outdoors.world.yard.roof_gutter} length={344} spout={9} fall={72}/>
+      <Trough gutter={outdoors.world.yard.roof_gutter} unseen={outdoors.unseen?.yard.roof_gutter.dripped else 0} length={344} spout={9} fall={72}/>
     </g>
     <g id="porch-gutter" transform="translate(855 709)">
-      <Trough gutter={outdoors.world.yard.porch_gutter} length={112} spout={103} fall={48}/>
+      <Trough gutter={outdoors.world.yard.porch_gutter} unseen={outdoors.unseen?.yard.porch_gutter.dripped else 0} length={112} spout={103} fall={48}/>
     </g>
   </g>
 }
@@ -66,11 +66,12 @@ view Porch() {
   />
 }
 
-view Trough(gutter: Gutter, length: Int, spout: Int, fall: Int) {
+// `unseen` is how many of its drips had fallen when the reader was last away.
+view Trough(gutter: Gutter, unseen: Int, length: Int, spout: Int, fall: Int) {
   depth = trough_depth * F64(gutter.water) / F64(gutter.capacity)
 
   // The last drips are keyed by their numbers, so each one falls once, as it's first drawn.
-  for number in max(gutter.dripped - 2, 0)..gutter.dripped {
+  for number in max(gutter.dripped - 2, unseen)..gutter.dripped {
     <path
       class="drip"
       data-number={number}

@@ -1,3 +1,5 @@
+import browser
+import tab
 import ../rules/yard { full_level }
 import ../state/outdoors
 import ./birds { Birds }
@@ -8,6 +10,19 @@ import ./sky { Sky }
 // Leaves stay down while they're wet or under snow.
 live leaves_fly = outdoors.weather is :wind | :storm
   and outdoors.world.yard.wetness + outdoors.world.yard.snow < full_level / 2
+
+// A fade or a bird's flight begins when it's first painted, however long ago its cause was.
+task skip_to_the_present {
+  run while tab.visible and outdoors.unseen is not none
+  restart on outdoors.unseen
+
+  await next_draw()
+  scene = document.query_selector(".scene") else return
+  for animation in scene.get_animations(subtree: true) {
+    // This fails for one that loops, such as the rain's, which should go on.
+    animation.finish() catch _ {}
+  }
+}
 
 pub view Scene() {
   <div

@@ -35,6 +35,7 @@ fn open_in_storm() -> BrowserTab {
 fn gutters(tab: BrowserTab) -> Text { tab.texts(css(".gauge dd"))[0] }
 
 test "a storm that passed in a hidden tab isn't shown afterward, but the next one is" {
+  set_time_limit(120s)
   tab = open_in_storm()
   tab.hide()
   wait(3m)
@@ -48,25 +49,25 @@ test "a storm that passed in a hidden tab isn't shown afterward, but the next on
   expect becomes_true(2m, () => tab.count(css(".lightning")) == 1)
 }
 
+fn drip_number(tab: BrowserTab, selector: Str) -> Int {
+  tab.attribute(css(selector), "data-number")?.to_int() else panic("a drip has no number")
+}
+
 test "gutters that are still wet after a hidden storm show just their new drips" {
+  set_time_limit(120s)
   tab = open_in_storm()
   tab.hide()
   wait(30s)
   tab.show()
   expect tab.count(css(".lightning, .drip")) == 0 and gutters(tab) != "0 drops"
 
-  // Each drip that's drawn from here on is one drop less in the gutters.
+  // From the first drip that's drawn to the last, there's one for each drop that they held.
   drops = gutters(tab).cut(' ').0.to_int() else panic("the gauge has no number")
-  var seen = Set<Text>()
-  while gutters(tab) != "0 drops" {
-    wait(200ms)
-    for gutter in ["#roof-gutter", "#porch-gutter"] {
-      newest = css("{gutter} .drip:has(+ rect)")
-      if tab.count(newest) > 0 {
-        seen.add("{gutter} {tab.attribute(newest, "data-number") else ""}")
-      }
-    }
-  }
-
-  expect seen.size == drops and tab.count(css(".lightning")) == 0
+  ids: List<Text> = ["#roof-gutter", "#porch-gutter"]
+  expect becomes_true(2s, () => ids.all(id => tab.count(css("{id} .drip")) > 0))
+  firsts = ids.sum(id => drip_number(tab, "{id} .drip:first-of-type"))
+  wait(2m)
+  lasts = ids.sum(id => drip_number(tab, "{id} .drip:has(+ rect)"))
+  expect gutters(tab) == "0 drops" and lasts - firsts + ids.size == drops
+  expect tab.count(css(".lightning")) == 0
 }

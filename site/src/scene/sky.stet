@@ -45,7 +45,9 @@ pub view Sky() {
         />
       </g>
     }
-    if outdoors.world.thunderclaps > 0 { <Lightning key={outdoors.world.thunderclaps}/> }
+    if outdoors.world.thunderclaps > (outdoors.unseen?.thunderclaps else 0) {
+      <Lightning key={outdoors.world.thunderclaps}/>
+    }
   </g>
 }
 

@@ -12,8 +12,14 @@ const tick_length = 1s / ticks_per_second
 // slept, and making up all of that would hang the page.
 const longest_catch_up = 2m
 
+// Ticks that are later than this went by while the page was asleep.
+const longest_delay = 2s
+
 pub var world = World()
 var next_tick = Clock.monotonic() + tick_length
+
+// The world as it was when time last went by unseen. The scene plays nothing from before then.
+pub var unseen: World? = none
 
 pub live weather = @world.weather
 
@@ -28,10 +34,22 @@ task pass_time {
 // Timers can be very late in a hidden tab, so the clock says how many ticks are due.
 pub fn catch_up() {
   now = Clock.monotonic()
+  is_unseen = not Window.is_visible() or now - @next_tick > longest_delay
   @next_tick = max(@next_tick, now - longest_catch_up)
   while @next_tick <= now {
     tick()
     @next_tick += tick_length
+  }
+
+  if is_unseen { @unseen = @world }
+}
+
+// The ticks that are still due when the reader comes back are from the time away too.
+task come_back {
+  loop {
+    await Window.wait_for(["visibilitychange"])
+    catch_up()
+    @unseen = @world
   }
 }
 
