@@ -227,6 +227,35 @@ test "Spin now has a tip, and keeps its name" {
   expect tab.count(role(:button, "Spin now")) == 1
 }
 
+fn tip(tab: BrowserTab) -> Text {
+  tab.hover(css("h1"))
+  tab.hover("Spin now")
+  wait(1s)
+  tab.texts(role(:tooltip)).join("")
+}
+
+fn says_no_way_out(tab: BrowserTab) -> Bool { tab.has_text(css(".spinner-stand"), "No way out") }
+
+test "the spinner says that there's no way out of endless snow, until there is" {
+  tab = open_tab("/")
+  tab.type("Climate", "Endless winter")
+  tab.click("Skip to snow")
+  tab.click("Just the view")
+  expect says_no_way_out(tab) and tip(tab) == "This wheel has only snow"
+  tab.click("Spin now")
+  wait(3s)
+  expect words(tab) == "It lands on snow" and says_no_way_out(tab)
+  wait(2s)
+  expect words(tab) == "Snow · spins in 0:15"
+
+  tab.click("Back to the wheels")
+  tab.type("Sun after snow", "1")
+  expect not says_no_way_out(tab) and tip(tab) == "Spin for a change of weather"
+  tab.click("Spin now")
+  wait(3s)
+  expect words(tab) == "It lands on sun"
+}
+
 test "skipping to a weather calls off a spin" {
   tab = open_tab("/")
   tab.click("Spin now")
