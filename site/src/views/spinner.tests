@@ -256,6 +256,42 @@ test "the spinner says that there's no way out of endless snow, until there is" 
   expect words(tab) == "It lands on sun"
 }
 
+test "the spinner promises a change just when a press brings one" {
+  set_time_limit(120s)
+  tab = open_tab("/")
+  present = Weather.all[each(0..5)]
+  other = Weather.all[(Int(present) + 1) % 5]
+  for (wedge, size) in [(present, 100), (present, 99), (other, 100)] {
+    go_back_to(tab, present)
+    tab.type("{wedge.label} after {present.name}", "{size}")
+    (promise, is_marked) = (tip(tab), says_no_way_out(tab))
+    tab.click("Spin now")
+    wait(3s)
+    if words(tab) == "It lands on {present.name}" {
+      expect is_marked and promise == "This wheel has only {present.name}"
+    } else {
+      expect not is_marked and promise == "Spin for a change of weather"
+    }
+  }
+}
+
+test "No way out and an open tip follow the weather and the wheel at once" {
+  (tab, other) = (open_tab("/"), open_tab("/"))
+  tab.type("Snow after sun", "100")
+  tab.type("Snow after snow", "100")
+  wait(18s)
+  expect tip(tab) == "Spin for a change of weather" and not says_no_way_out(tab)
+  wait(1s)
+  expect words(tab) == "It lands on snow" and says_no_way_out(tab)
+  expect tab.texts(role(:tooltip)) == ["This wheel has only snow"]
+  other.type("Wind after snow", "1")
+  expect tab.texts(role(:tooltip)) == ["Spin for a change of weather"] and not says_no_way_out(tab)
+  tab.click("Undo")
+  expect says_no_way_out(tab)
+  tab.click("Skip to wind")
+  expect not says_no_way_out(tab)
+}
+
 test "skipping to a weather calls off a spin" {
   tab = open_tab("/")
   tab.click("Spin now")
