@@ -31,10 +31,22 @@ pub view Cottage() {
       <ellipse cy="-26" rx="15" ry="4" fill="#46789f" stroke="#74828f" stroke-width="2"/>
     </g>
     <g id="roof-gutter" transform="translate(536 656)">
-      <Trough gutter={outdoors.world.yard.roof_gutter} unseen={outdoors.unseen?.yard.roof_gutter.dripped else 0} length={344} spout={9} fall={72}/>
+      <Trough
+        gutter={outdoors.world.yard.roof_gutter}
+        unseen={outdoors.unseen?.yard.roof_gutter.dripped else 0}
+        length={344}
+        spout={9}
+        fall={72}
+      />
     </g>
     <g id="porch-gutter" transform="translate(855 709)">
-      <Trough gutter={outdoors.world.yard.porch_gutter} unseen={outdoors.unseen?.yard.porch_gutter.dripped else 0} length={112} spout={103} fall={48}/>
+      <Trough
+        gutter={outdoors.world.yard.porch_gutter}
+        unseen={outdoors.unseen?.yard.porch_gutter.dripped else 0}
+        length={112}
+        spout={103}
+        fall={48}
+      />
     </g>
   </g>
 }
