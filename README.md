@@ -36,6 +36,8 @@ It's written in Stet, whose pages are experimental. It has only been tried in Ch
   and the others keep their odds relative to one another. It changes no wedge or length, and does
   nothing while the wheel is turning. A spin that comes by itself, even an overdue one, goes by the
   whole wheel, and can bring the same weather again.
+- While the present weather fills its own wheel, the spinner says **No way out**, in both views, and
+  the tip for Spin now names that weather, as in "This wheel has only snow".
 - The button at the top of a wheel skips to that weather. Every spin or skip begins a full spell.
 - The forecast gives each weather's long-run share of the time, how many times an hour it comes, and
   how long it stays on average. Spells of one weather in a row are one stay. It also warns of any
@@ -94,8 +96,9 @@ emulated touch screen. No real phone has been tried.
   turns, this holds for the wheel as it is when it stops.
 - Proved: a press starts one spin of the usual length, and does nothing if the wheel is already
   turning. It saves no change to your wheels or lengths.
-- Only tested: that the button has its tip and works in Just the view, that the wheel stays on show
-  as you painted it, and that a press makes no step for Undo and leaves the forecast alone.
+- Only tested: that the button works in Just the view, that its tip and "No way out" say whether a
+  change can come, that the wheel stays on show as you painted it, and that a press makes no step
+  for Undo and leaves the forecast alone.
 
 **A spell that's left alone lasts exactly its weather's length times the beat.**
 

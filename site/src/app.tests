@@ -103,6 +103,24 @@ test "the longest times aren't cut off on a phone or a tablet" {
   }
 }
 
+test "No way out is on the screen and by the spinner, in both views" {
+  tab = open_tab("/")
+  tab.type("Snow after snow", "100")
+  tab.click("Skip to snow")
+  if each(true, false) { tab.click("Just the view") }
+  for (width, height) in [(340, 640), (390, 800), (844, 390), (1280, 810)] {
+    tab.resize(width, height)
+    top = tab.bounding_box(css("main")).y
+    plaque = tab.bounding_box(css(".plaque"))
+    label = tab.bounding_box(css(".spinner-stand .no-way-out"))
+    expect 0.0 <= plaque.y - (label.y + label.height) < 10.0
+    expect plaque.x <= label.x and label.x + label.width <= F64(width)
+    expect label.y - top + label.height <= F64(height)
+  }
+
+  expect tab.bounding_box(css("main")).height <= 810.0
+}
+
 test "the scene, the cards and the forecast fit in 1280 by 810" {
   tab = if each(true, false) { open_tab("/") } else { open_with_longest_times() }
   tab.resize(1280, 810)

@@ -1,4 +1,5 @@
 // The current weather's wheel, which spins to pick the next.
+import page
 import ../rules/rim { Rim }
 import ../rules/weather { Weather }
 import ../rules/wheel { Slot, Wheel }
@@ -16,6 +17,25 @@ live fresh_landing: Landing? = if outdoors.world.spin is none
   outdoors.world.landing
 } else {
   none
+}
+
+live has_no_way_out = workshop.climate.odds(outdoors.weather, outdoors.weather) == 100
+
+live spin_tip: Text = if @has_no_way_out {
+  "This wheel has only {outdoors.weather.name}"
+} else {
+  "Spin for a change of weather"
+}
+
+var is_tip_closing = false
+
+// A tip keeps the words that it opened with. It opens again if the button has none for a moment.
+task renew_tip {
+  restart on @spin_tip
+
+  @is_tip_closing = page.exists(".plaque button:hover, .plaque button:focus")
+  if @is_tip_closing { await sleep(50ms) }
+  @is_tip_closing = false
 }
 
 fn caption() -> Text {
@@ -46,11 +66,12 @@ pub view Spinner() {
       }
       <path class="pointer" d="M0 -43 L-5.5 -56 A6 6 0 1 1 5.5 -56 Z"/>
     </svg>
+    if @has_no_way_out { <strong class="no-way-out">"No way out"</strong> }
     <div class="plaque">
       <p id="spin-caption">{caption()}</p>
       <button
         class="small"
-        data-tip="Spin for a change of weather"
+        data-tip={if not @is_tip_closing { @spin_tip }}
         aria-disabled={outdoors.world.spin is not none}
         on.click={outdoors.spin_now()}
       >

@@ -283,9 +283,10 @@ test "No way out and an open tip follow the weather and the wheel at once" {
   expect tip(tab) == "Spin for a change of weather" and not says_no_way_out(tab)
   wait(1s)
   expect words(tab) == "It lands on snow" and says_no_way_out(tab)
-  expect tab.texts(role(:tooltip)) == ["This wheel has only snow"]
+  expect becomes_true(100ms, () => tab.texts(role(:tooltip)) == ["This wheel has only snow"])
   other.type("Wind after snow", "1")
-  expect tab.texts(role(:tooltip)) == ["Spin for a change of weather"] and not says_no_way_out(tab)
+  expect not says_no_way_out(tab)
+  expect becomes_true(100ms, () => tab.texts(role(:tooltip)) == ["Spin for a change of weather"])
   tab.click("Undo")
   expect says_no_way_out(tab)
   tab.click("Skip to wind")
