@@ -17,6 +17,9 @@ It's written in Stet, whose pages are experimental. It has only been tried in Ch
 
 - Press **Listen**. The weather goes on while you read in another tab, and **Just the view** puts
   the wheels away. The keys for Undo and Redo do nothing until the wheels are back.
+- A browser may wake a hidden tab only once a minute if it's muted or very quiet. The weather then
+  catches up in a jump, and each gutter's drips in that jump are heard as one. After a longer sleep,
+  it makes up two minutes at most.
 - When you come back from another tab, or the device wakes, you see the yard as it is now. No
   lightning or drip from the time that you were away is shown, and the old weather doesn't fade out.
 - If the browser stops the sound, as it may for a call, the button goes back to **Listen**. The
@@ -44,7 +47,8 @@ It's written in Stet, whose pages are experimental. It has only been tried in Ch
   weather, or round of weathers, that the wheels can never leave. Try the climate "Two fates".
 - Your wheels, lengths, beat and volume are saved in the browser, and **Copy a link** shares the
   wheels and lengths. A link or a ready-made climate asks before it replaces wheels or lengths of
-  your own. Wheels that were saved or linked without lengths have every length 1.
+  your own. Wheels that were saved or linked without lengths have every length 1. A saved climate
+  that can't be read gives way to Changeable, with no notice.
 - All tabs share one climate, and each has its own Undo, which lasts until you reload. A change
   from another tab is a step for Undo in this one, after its earlier steps, and Redo brings it back.
   Changes from other tabs are one step together, until you next change, undo or redo something here.
@@ -185,8 +189,8 @@ browser that refuses and a server that drops requests or answers them wrongly.
 - A length takes effect as its slider moves, so sliding it down past the time that has gone starts
   the spin, even if you then slide it back.
 - A link has its lengths before its wheels, as in `?wheels=9_2_15_1_6-40.18.30.5.7-…`, unless
-  they're all 1. A link with a bad length is refused whole, and a saved climate with one gives way
-  to Changeable.
+  they're all 1. A link with a bad length is refused whole, and a saved climate with one can't be
+  read.
 - Time goes by in fifths of a second, so a skip or a spin that comes between two ticks is counted
   from the earlier one.
 - If the present weather fills its own wheel, Spin now has no other wedge to stop on, and a wedge of
@@ -196,9 +200,6 @@ browser that refuses and a server that drops requests or answers them wrongly.
   picture may jump as you change that wedge.
 - Skipping to a weather isn't a spin, so it ignores the odds, and can get you out of a trap. The
   present weather's button says Now, and isn't a skip, so it doesn't start the spell again.
-- A browser may wake a hidden tab only once a minute if it's muted or very quiet. The weather then
-  catches up in a jump, and each gutter's drips in that jump are heard as one. After a longer sleep,
-  it makes up two minutes at most.
 - If the page stalls for over two seconds while it's in view, that counts as time away.
 - The browser gets a second and a half to start the audio, and no answer counts as a refusal. After
   an interruption the button says Listen meanwhile. On a first Listen, or after your own Mute, it
