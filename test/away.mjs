@@ -101,7 +101,8 @@ for (const [absence, goAway] of Object.entries(absences)) {
       await goAway(page);
       await eventually("the weather has changed", async () => (await weather(page)) === after);
       await eventually("it has been drawn", () => page.run(() => framesSeen > 10));
-      assert.deepEqual(await page.run(() => [...played]), [], `It went from ${before} to ${after}.`);
+      const playedSince = await page.run(() => [...played]);
+      assert.deepEqual(playedSince, [], `It went from ${before} to ${after}.`);
     }
   });
 }

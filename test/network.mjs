@@ -6,7 +6,8 @@ import { setTimeout as sleep } from "node:timers/promises";
 import { buttonSays, eventually, isPlaying, openPage, stormy } from "./support/listener.mjs";
 
 const limit = { timeout: 120_000 };
-const notice = "The sound couldn’t be loaded. Check your connection, and press Listen to try again.";
+const notice =
+  "The sound couldn’t be loaded. Check your connection, and press Listen to try again.";
 
 const drop = (response) => response.destroy();
 
@@ -18,7 +19,7 @@ async function saysWhy(page) {
   await eventually("the notice goes", async () => !(await page.notices()));
 }
 
-test("Listen says that the connection is lost, and works once it's back", limit, async (context) => {
+test("Listen blames the connection, and works once it's back", limit, async (context) => {
   const page = await openPage(context);
   await page.slide("Storm after storm", 100);
   page.setNetworkFault(drop);
@@ -76,7 +77,8 @@ test("however loading fails, the next Listen brings sound", limit, async (contex
         await page.click("Listen");
         await isPlaying(page);
         assert.equal(await page.notices(), "");
-        assert.equal(await page.run(() => contexts.filter((it) => it.state !== "closed").length), 1);
+        const open = await page.run(() => contexts.filter((it) => it.state !== "closed").length);
+        assert.equal(open, 1);
         await page.unasked("close");
         await buttonSays(page, "Listen");
       } catch (cause) {
