@@ -1,5 +1,5 @@
 import test_tabs { BrowserTab, css, open_tab, wait }
-import ./reading { current_wheel, lengths, odds_after, open_with }
+import ./page_helpers { current_wheel, lengths, odds_after, open_with }
 
 with test_tabs
 

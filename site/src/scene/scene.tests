@@ -1,4 +1,5 @@
 import test_tabs { BrowserTab, becomes_true, css, open_tab, wait }
+import ../page_helpers { gauges }
 
 with test_tabs
 
@@ -32,8 +33,6 @@ fn open_in_storm() -> BrowserTab {
   tab
 }
 
-fn gutters(tab: BrowserTab) -> Text { tab.texts(css(".gauge dd"))[0] }
-
 test "a storm that passed in a hidden tab isn't shown afterward, but the next one is" {
   set_time_limit(120s)
   tab = open_in_storm()
@@ -41,7 +40,7 @@ test "a storm that passed in a hidden tab isn't shown afterward, but the next on
   wait(3m)
   tab.show()
   expect tab.name_of(css(".scene")) == "A cottage and its yard in the sun"
-  expect gutters(tab) == "0 drops"
+  expect gauges(tab)[0] == "0 drops"
   always(() => tab.count(css(".lightning, .drip")) == 0, () => wait(2s))
 
   tab.type("Storm after storm", "100")
@@ -59,15 +58,15 @@ test "gutters that are still wet after a hidden storm show just their new drips"
   tab.hide()
   wait(30s)
   tab.show()
-  expect tab.count(css(".lightning, .drip")) == 0 and gutters(tab) != "0 drops"
+  expect tab.count(css(".lightning, .drip")) == 0 and gauges(tab)[0] != "0 drops"
 
   // From the first drip that's drawn to the last, there's one for each drop that they held.
-  drops = gutters(tab).cut(' ').0.to_int() else panic("the gauge has no number")
+  drops = gauges(tab)[0].cut(' ').0.to_int() else panic("the gauge has no number")
   ids: List<Text> = ["#roof-gutter", "#porch-gutter"]
   expect becomes_true(2s, () => ids.all(id => tab.count(css("{id} .drip")) > 0))
   firsts = ids.sum(id => drip_number(tab, "{id} .drip:first-of-type"))
   wait(2m)
   lasts = ids.sum(id => drip_number(tab, "{id} .drip:has(+ rect)"))
-  expect gutters(tab) == "0 drops" and lasts - firsts + ids.size == drops
+  expect gauges(tab)[0] == "0 drops" and lasts - firsts + ids.size == drops
   expect tab.count(css(".lightning")) == 0
 }

@@ -1,5 +1,5 @@
-import test_tabs { BrowserTab, css, open_tab }
-import ../reading { lengths, odds_after, open_with }
+import test_tabs { BrowserTab, open_tab }
+import ../page_helpers { lengths, odds_after, open_with, percents }
 
 with test_tabs
 
@@ -92,5 +92,5 @@ test "wheels that were linked or saved before there were lengths have every leng
   }
 
   expect tab.value("Climate") == "fates" and lengths(tab) == "1 1 1 1 1"
-  expect tab.texts(css(".forecast .figure")) == ["0%", "0%", "50.0%", "25.0%", "25.0%"]
+  expect percents(tab) == "0% 0% 50.0% 25.0% 25.0%"
 }

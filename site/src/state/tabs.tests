@@ -1,7 +1,7 @@
 // All of a browser's tabs share one climate, and each has its own Undo.
 import random
 import test_tabs { open_tab }
-import ../reading { lengths, odds_after }
+import ../page_helpers { lengths, odds_after }
 
 with test_tabs
 

@@ -1,6 +1,6 @@
 import random
 import test_tabs { BrowserTab, css, open_tab }
-import ../reading { lengths, odds_after, wheel }
+import ../page_helpers { begin_sweep, lengths, odds_after, wheel }
 
 with test_tabs
 
@@ -13,13 +13,6 @@ fn drag_slider(tab: BrowserTab, label: Str, places: [F64]) {
   }
 
   tab.pointer_up()
-}
-
-// Goes a quarter of the way round, and leaves the pointer down.
-fn begin_sweep(tab: BrowserTab, weather: Weather) {
-  tab.point_at(wheel(weather), 0.0, -50.0)
-  tab.pointer_down()
-  tab.point_at(wheel(weather), 50.0, 0.0)
 }
 
 test "a second drag of a slider starts from the wheel on show, and is undone by itself" {

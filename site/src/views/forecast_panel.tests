@@ -1,11 +1,9 @@
 import test_tabs { BrowserTab, css, open_tab }
-import ../reading { open_with, set_lengths }
+import ../page_helpers { open_with, percents, set_lengths }
 
 with test_tabs
 
 fn shares(tab: BrowserTab) -> List<Text> { tab.texts(css(".forecast .share")) }
-
-fn percents(tab: BrowserTab) -> Text { tab.texts(css(".forecast .figure")).join(" ") }
 
 fn stays(tab: BrowserTab) -> List<Text> { tab.texts(css(".forecast .stays")) }
 

@@ -1,12 +1,7 @@
-import test_tabs { BrowserTab, css, wait }
-import ../reading { open_with }
+import test_tabs { css, wait }
+import ../page_helpers { gauges, lately, open_with, standstill }
 
 with test_tabs
-
-// Each weather stays until the test skips to another.
-const standstill = "100.0.0.0.0-0.100.0.0.0-0.0.100.0.0-0.0.0.100.0-0.0.0.0.100"
-
-fn gauges(tab: BrowserTab) -> List<Text> { tab.texts(css(".gauge dd")) }
 
 test "the gutters drip each drop that they've caught, and then stop" {
   tab = open_with(standstill)
@@ -40,8 +35,7 @@ test "birds come back after a quiet spell, even while the tab is hidden" {
   tab.show()
   expect gauges(tab)[1..] == ["sodden", "a blanket", "2 singing"]
     and tab.count(css(".bird.perched")) == 2
-  expect [1, 2, 3].map(n => tab.name_of(css(".lately span:nth-child({n})")))
-    == ["Sun", "Storm", "Snow"]
+  expect lately(tab) == "Sun Storm Snow"
 }
 
 test "each gauge is filled to its own level" {

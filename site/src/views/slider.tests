@@ -1,5 +1,5 @@
 import test_tabs { BrowserTab, css, open_blank_tab, wait }
-import ../reading { lengths, odds_after, wheel }
+import ../page_helpers { lengths, odds_after, spin_caption, wheel }
 
 with test_tabs
 
@@ -51,9 +51,9 @@ test "scrolling from a length or the volume changes neither, and starts no spin"
     tab.reload()
   } else {
     wait(146_900ms)
-    expect tab.texts(css("#spin-caption")) == ["Sun · spins in 0:01"]
+    expect spin_caption(tab) == "Sun · spins in 0:01"
     wait(100ms)
-    expect tab.texts(css("#spin-caption")) == ["Spinning…"]
+    expect spin_caption(tab) == "Spinning…"
   }
 
   expect lengths(tab) == "9 2 15 1 6" and tab.value("Volume") == "70"

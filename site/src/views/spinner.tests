@@ -1,20 +1,20 @@
 import test_tabs { BrowserTab, becomes_true, css, open_tab, role, wait }
-import ../reading { current_wheel, lengths, odds_after, open_with, set_lengths, wheel }
+import ../page_helpers {
+  current_wheel, lengths, odds_after, open_with, percents, set_lengths, spin_caption, wheel,
+}
 
 with test_tabs
-
-fn words(tab: BrowserTab) -> Text { tab.texts(css("#spin-caption")).join("") }
 
 test "the current weather's wheel picks the next when the countdown ends" {
   tab = open_tab("/")
   tab.type("Storm after sun", "100")
   tab.type("Snow after storm", "100")
   wait(10_100ms)
-  expect words(tab) == "Sun · spins in 0:07" and current_wheel(tab) == "After sun"
+  expect spin_caption(tab) == "Sun · spins in 0:07" and current_wheel(tab) == "After sun"
   wait(7s)
-  expect words(tab) == "Spinning…"
+  expect spin_caption(tab) == "Spinning…"
   wait(3s)
-  expect words(tab) == "It lands on storm" and current_wheel(tab) == "After storm"
+  expect spin_caption(tab) == "It lands on storm" and current_wheel(tab) == "After storm"
   wait(20s)
   expect current_wheel(tab) == "After snow"
 }
@@ -38,7 +38,7 @@ test "the weather that comes is the wedge that stopped under the pointer" {
     (_, name) = [
       (40.0, "sun"), (58.0, "wind"), (88.0, "drizzle"), (93.0, "storm"), (100.0, "snow"),
     ].first_where(wedge => slot < wedge.0) else panic("it's off the wheel")
-    expect words(tab) == "It lands on {name}"
+    expect spin_caption(tab) == "It lands on {name}"
     expect tab.attribute(css(".spinner-stand .hub"), "data-weather") == "sun"
     if name != "sun" { tab.click("Skip to sun") }
   }
@@ -51,7 +51,7 @@ test "Spin now brings wind every time from a wheel of sun and wind" {
   for _ in 0..=20 {
     tab.click("Spin now")
     wait(3s)
-    expect words(tab) == "It lands on wind"
+    expect spin_caption(tab) == "It lands on wind"
     slot = slot_on_top(tab) else panic("the spinner has no rotation")
     expect 50.0 < slot < 100.0
     tab.click("Skip to sun")
@@ -66,15 +66,15 @@ test "Spin now works in Just the view, and the new weather gets a full spell" {
   tab.click("Just the view")
   tab.click("Spin now")
   wait(2900ms)
-  expect words(tab) == "Spinning…"
+  expect spin_caption(tab) == "Spinning…"
   wait(100ms)
-  expect words(tab) == "It lands on storm"
+  expect spin_caption(tab) == "It lands on storm"
   wait(56_900ms)
-  expect words(tab) == "Storm · spins in 0:01"
+  expect spin_caption(tab) == "Storm · spins in 0:01"
   wait(3s)
-  expect words(tab) == "Spinning…"
+  expect spin_caption(tab) == "Spinning…"
   wait(100ms)
-  expect words(tab).starts_with("It lands on")
+  expect spin_caption(tab).starts_with("It lands on")
 }
 
 test "Spin now on a wheel with no way out brings a full spell of the same weather" {
@@ -84,9 +84,9 @@ test "Spin now on a wheel with no way out brings a full spell of the same weathe
   wait(10s)
   tab.click("Spin now")
   wait(3s)
-  expect words(tab) == "It lands on snow"
+  expect spin_caption(tab) == "It lands on snow"
   wait(2s)
-  expect words(tab) == "Snow · spins in 0:15"
+  expect spin_caption(tab) == "Snow · spins in 0:15"
 }
 
 test "if the wheel is repainted as it turns, Spin now still stops on another weather" {
@@ -96,7 +96,7 @@ test "if the wheel is repainted as it turns, Spin now still stops on another wea
   wait(each(1s, 2900ms))
   tab.type("Sun after sun", "99")
   expect slot_on_top(tab)?.is_near(99.5, 0.001) == true
-  expect becomes_true(2100ms, () => words(tab) == "It lands on wind")
+  expect becomes_true(2100ms, () => spin_caption(tab) == "It lands on wind")
   expect slot_on_top(tab)?.is_near(99.5, 0.001) == true
 }
 
@@ -108,11 +108,11 @@ test "Spin now changes neither where nor when a turning wheel stops" {
   for pause in [1s, 1900ms] {
     wait(pause)
     tab.press_in("Spin now", "enter")
-    expect words(tab) == "Spinning…" and slot_on_top(tab) == slot
+    expect spin_caption(tab) == "Spinning…" and slot_on_top(tab) == slot
   }
 
   wait(100ms)
-  expect words(tab).starts_with("It lands on") and slot_on_top(tab) == slot
+  expect spin_caption(tab).starts_with("It lands on") and slot_on_top(tab) == slot
 }
 
 test "Spin now changes no wedge, length or share, and makes no step for Undo" {
@@ -124,7 +124,7 @@ test "Spin now changes no wedge, length or share, and makes no step for Undo" {
     wait(pause)
     expect tab.value("Climate") == "rainy" and lengths(tab) == "9 2 15 1 6"
     expect odds_after(tab, :drizzle) == "35 10 30 20 5"
-    expect tab.texts(css(".forecast .figure")) == ["35.1%", "3.5%", "52.2%", "1.6%", "7.7%"]
+    expect percents(tab) == "35.1% 3.5% 52.2% 1.6% 7.7%"
   }
 
   tab.click("Undo")
@@ -139,11 +139,11 @@ fn expect_odds(tab: BrowserTab, odds: [Int; 5], start: fn()) {
   var landings = List<Text>()
   for _ in 0..spins {
     start()
-    expect words(tab) == "Spinning…"
+    expect spin_caption(tab) == "Spinning…"
     wait(2900ms)
-    expect words(tab) == "Spinning…"
+    expect spin_caption(tab) == "Spinning…"
     wait(100ms)
-    landings.push(words(tab))
+    landings.push(spin_caption(tab))
   }
 
   expect landings.all(landing => landing.starts_with("It lands on"))
@@ -213,7 +213,7 @@ test "a Spin now that's called off by a skip leaves the next spin alone" {
     tab.click("Spin now")
     wait(1s)
     tab.click("Skip to drizzle")
-    expect words(tab) == "Drizzle · spins in 0:17"
+    expect spin_caption(tab) == "Drizzle · spins in 0:17"
     wait(17s)
   })
 }
@@ -244,16 +244,16 @@ test "the spinner says that there's no way out of endless snow, until there is" 
   expect says_no_way_out(tab) and tip(tab) == "This wheel has only snow"
   tab.click("Spin now")
   wait(3s)
-  expect words(tab) == "It lands on snow" and says_no_way_out(tab)
+  expect spin_caption(tab) == "It lands on snow" and says_no_way_out(tab)
   wait(2s)
-  expect words(tab) == "Snow · spins in 0:15"
+  expect spin_caption(tab) == "Snow · spins in 0:15"
 
   tab.click("Back to the wheels")
   tab.type("Sun after snow", "1")
   expect not says_no_way_out(tab) and tip(tab) == "Spin for a change of weather"
   tab.click("Spin now")
   wait(3s)
-  expect words(tab) == "It lands on sun"
+  expect spin_caption(tab) == "It lands on sun"
 }
 
 test "the spinner promises a change just when a press brings one" {
@@ -267,7 +267,7 @@ test "the spinner promises a change just when a press brings one" {
     (promise, is_marked) = (tip(tab), says_no_way_out(tab))
     tab.click("Spin now")
     wait(3s)
-    if words(tab) == "It lands on {present.name}" {
+    if spin_caption(tab) == "It lands on {present.name}" {
       expect is_marked and promise == "This wheel has only {present.name}"
     } else {
       expect not is_marked and promise == "Spin for a change of weather"
@@ -282,7 +282,7 @@ test "No way out and an open tip follow the weather and the wheel at once" {
   wait(18s)
   expect tip(tab) == "Spin for a change of weather" and not says_no_way_out(tab)
   wait(1s)
-  expect words(tab) == "It lands on snow" and says_no_way_out(tab)
+  expect spin_caption(tab) == "It lands on snow" and says_no_way_out(tab)
   expect becomes_true(100ms, () => tab.texts(role(:tooltip)) == ["This wheel has only snow"])
   other.type("Wind after snow", "1")
   expect not says_no_way_out(tab)
@@ -299,7 +299,7 @@ test "skipping to a weather calls off a spin" {
   wait(1s)
   tab.click("Skip to snow")
   wait(5100ms)
-  expect words(tab) == "Snow · spins in 0:12"
+  expect spin_caption(tab) == "Snow · spins in 0:12"
 }
 
 test "the spinner shows the wheel that was spun, and then the new weather's" {
@@ -329,14 +329,14 @@ test "a spin goes by the wheel on show, even before its stroke has ended" {
 
 test "the countdown follows the length and the beat, and shows hours" {
   tab = open_with("30_2_1_1_1-{["20.20.20.20.20"; 5].join("-")}")
-  expect words(tab) == "Sun · spins in 9:57"
+  expect spin_caption(tab) == "Sun · spins in 9:57"
   tab.type("One beat is", "5 minutes")
   wait(10_100ms)
-  expect words(tab) == "Sun · spins in 2:29:47"
+  expect spin_caption(tab) == "Sun · spins in 2:29:47"
   tab.click("Skip to wind")
-  expect words(tab) == "Wind · spins in 9:57"
+  expect spin_caption(tab) == "Wind · spins in 9:57"
   tab.click("Skip to sun")
-  expect words(tab) == "Sun · spins in 2:29:57"
+  expect spin_caption(tab) == "Sun · spins in 2:29:57"
 }
 
 test "each weather begins when the lengths before it have run out" {
@@ -367,14 +367,14 @@ test "a new length applies to the present spell, but not to a spin that's turnin
   tab.type("Length of wind", "3")
   tab.click("Skip to wind")
   wait(30s)
-  expect words(tab) == "Wind · spins in 0:27"
+  expect spin_caption(tab) == "Wind · spins in 0:27"
   tab.type("Length of wind", "2")
-  expect words(tab) == "Wind · spins in 0:07"
+  expect spin_caption(tab) == "Wind · spins in 0:07"
   tab.type("Length of wind", "1")
-  expect words(tab) == "Spinning…"
+  expect spin_caption(tab) == "Spinning…"
   tab.type("Length of wind", "30")
   wait(2900ms)
-  expect words(tab) == "Spinning…" and current_wheel(tab) == "After wind"
+  expect spin_caption(tab) == "Spinning…" and current_wheel(tab) == "After wind"
   wait(100ms)
   expect current_wheel(tab) == "After drizzle"
 }
@@ -383,7 +383,7 @@ test "whatever makes the spin overdue starts it at once" {
   (tab, other) = (open_tab("/"), open_tab("/"))
   tab.type("Length of sun", "2")
   wait(18s)
-  expect words(tab) == "Sun · spins in 0:19"
+  expect spin_caption(tab) == "Sun · spins in 0:19"
   match each("beat", "undo", "climate", "other tab") {
     "beat" => tab.type("One beat is", "8 seconds")
     "undo" => tab.click("Undo")
@@ -394,5 +394,5 @@ test "whatever makes the spin overdue starts it at once" {
     else => other.type("Length of sun", "1")
   }
 
-  expect words(tab) == "Spinning…"
+  expect spin_caption(tab) == "Spinning…"
 }

@@ -1,5 +1,5 @@
 import test_tabs { css, open_tab, wait }
-import ../reading { current_wheel, lengths, odds_after }
+import ../page_helpers { current_wheel, lengths, odds_after }
 
 with test_tabs
 

@@ -1,5 +1,5 @@
 import test_tabs { css, open_tab }
-import ../reading { lengths, odds_after, open_with, set_lengths, wheel }
+import ../page_helpers { begin_sweep, lengths, odds_after, open_with, set_lengths, wheel }
 
 with test_tabs
 
@@ -43,9 +43,7 @@ test "the wheels outlast a reload, and saved wheels that don't add up are ignore
 
 test "dragging a peg resizes its wedges as it goes, and is saved when it ends" {
   tab = open_tab("/")
-  tab.point_at(wheel(:sun), 0.0, -50.0)
-  tab.pointer_down()
-  tab.point_at(wheel(:sun), 50.0, 0.0)
+  begin_sweep(tab, :sun)
   expect odds_after(tab, :sun) == "15 18 30 5 32"
   tab.pointer_up()
   tab.point_at(wheel(:sun), 0.0, 50.0)
@@ -66,9 +64,7 @@ test "a brush paints a weather onto a wheel that had none of it" {
 
 test "Escape takes a stroke back" {
   tab = open_tab("/")
-  tab.point_at(wheel(:sun), 0.0, -50.0)
-  tab.pointer_down()
-  tab.point_at(wheel(:sun), 50.0, 0.0)
+  begin_sweep(tab, :sun)
   tab.press("escape")
   tab.pointer_up()
   expect odds_after(tab, :sun) == "40 18 30 5 7"
@@ -76,9 +72,7 @@ test "Escape takes a stroke back" {
 
 test "putting the wheels away takes a stroke back" {
   tab = open_tab("/")
-  tab.point_at(wheel(:sun), 0.0, -50.0)
-  tab.pointer_down()
-  tab.point_at(wheel(:sun), 50.0, 0.0)
+  begin_sweep(tab, :sun)
   tab.press_in("Just the view", "enter")
   tab.pointer_up()
   tab.click("Back to the wheels")
@@ -101,9 +95,7 @@ test "a second finger is ignored, and an interrupted touch changes nothing" {
 test "leaving the window takes a stroke back, each time" {
   tab = open_tab("/")
   for _ in 0..2 {
-    tab.point_at(wheel(:sun), 0.0, -50.0)
-    tab.pointer_down()
-    tab.point_at(wheel(:sun), 50.0, 0.0)
+    begin_sweep(tab, :sun)
     expect odds_after(tab, :sun) == "15 18 30 5 32"
     tab.hide()
     tab.show()
@@ -138,9 +130,7 @@ test "a length leaves the wedges as they are, and a slide or a stroke leaves the
   set_lengths(tab, "6 5 4 3 2")
   expect odds_after(tab, :sun) == "40 18 30 5 7"
   tab.type("Sun after wind", "84")
-  tab.point_at(wheel(:sun), 0.0, -50.0)
-  tab.pointer_down()
-  tab.point_at(wheel(:sun), 50.0, 0.0)
+  begin_sweep(tab, :sun)
   expect lengths(tab) == "6 5 4 3 2"
   tab.pointer_up()
   tab.reload()
