@@ -42,6 +42,18 @@ pub fn current_wheel(tab: BrowserTab) -> Text {
   tab.texts(css(".wheel-card.current h2")).join(", ")
 }
 
+// Skips to a weather, unless it's already the present one.
+pub fn go_back_to(tab: BrowserTab, weather: Weather) {
+  if current_wheel(tab) != "After {weather.name}" { tab.click("Skip to {weather.name}") }
+}
+
+// The slot that the spinner's rotation has put under the pointer.
+pub fn slot_on_top(tab: BrowserTab) -> F64? {
+  style = try tab.attribute(css(".disc"), "style")
+  degrees = try (try style.cut(':').1).cut('d').0.trim().to_float()
+  (-degrees).floor_mod(360.0) / 3.6
+}
+
 // The words under the spinner, such as "Sun · spins in 0:17".
 pub fn spin_caption(tab: BrowserTab) -> Text { tab.texts(css("#spin-caption")).join("") }
 

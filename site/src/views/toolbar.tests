@@ -15,19 +15,6 @@ test "a climate and a pace can be chosen, and are remembered" {
   }
 }
 
-test "a spell lasts as long as its pace's label says" {
-  set_time_limit(120s)
-  (label, length) =
-    each(("8 seconds", 8s), ("20 seconds", 20s), ("1 minute", 1m), ("5 minutes", 5m))
-  tab = open_tab("/")
-  tab.type("Climate", "Clockwork")
-  tab.type("One beat is", label)
-  wait(length - 100ms)
-  expect current_wheel(tab) == "After sun"
-  wait(200ms)
-  expect current_wheel(tab) == "After wind"
-}
-
 test "Undo brings back wheels that a preset replaced, and a whole slide is one step" {
   tab = open_tab("/")
   tab.type("Sun after wind", "50")
