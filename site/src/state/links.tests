@@ -26,22 +26,6 @@ test "a link asks before it replaces wheels of one's own" {
   expect odds_after(tab, :wind) == odds
 }
 
-test "Undo brings back wheels that a link replaced in another tab" {
-  tab = open_tab("/")
-  tab.type("Storm after sun", "50")
-  other = open_tab("/?wheels=50.50.0.0.0-40.20.0.30.10-0.0.75.25.0-0.0.50.50.0-0.0.0.0.100")
-  other.click("Use the link’s")
-  other.type("Climate", "Clockwork")
-  other.close()
-  expect tab.value("Climate") == "clockwork" and tab.is_enabled("Undo")
-  tab.click("Undo")
-  expect odds_after(tab, :sun) == "21 9 16 50 4"
-  tab.click("Undo")
-  expect tab.value("Climate") == "changeable" and tab.is_disabled("Undo")
-  for _ in 0..2 { tab.click("Redo") }
-  expect tab.value("Climate") == "clockwork" and tab.is_disabled("Redo")
-}
-
 test "a link that was cut short changes nothing" {
   tab = open_tab("/?wheels=20.20.20.20.20-20.2")
   expect tab.is_visible("That link is damaged, so your wheels are as they were.")

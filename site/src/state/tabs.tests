@@ -131,3 +131,44 @@ test "however another tab replaces the wheels that a visit began with, Undo brin
   tab.click("Redo")
   expect (odds_after(tab, :wind), lengths(tab)) == theirs
 }
+
+test "Undo brings back wheels that a link replaced in another tab" {
+  tab = open_tab("/")
+  tab.type("Storm after sun", "50")
+  other = open_tab("/?wheels=50.50.0.0.0-40.20.0.30.10-0.0.75.25.0-0.0.50.50.0-0.0.0.0.100")
+  other.click("Use the link’s")
+  other.type("Climate", "Clockwork")
+  other.close()
+  expect tab.value("Climate") == "clockwork" and tab.is_enabled("Undo")
+  tab.click("Undo")
+  expect odds_after(tab, :sun) == "21 9 16 50 4"
+  tab.click("Undo")
+  expect tab.value("Climate") == "changeable" and tab.is_disabled("Undo")
+  for _ in 0..2 { tab.click("Redo") }
+  expect tab.value("Climate") == "clockwork" and tab.is_disabled("Redo")
+}
+
+test "another tab's wheels aren't lost to this one's slider" {
+  (tab, other) = (open_tab("/"), open_tab("/"))
+  tab.type("Sun after wind", "84")
+  other.type("Climate", "Clockwork")
+  other.click("Replace them")
+  tab.type("Sun after wind", "10")
+  expect odds_after(other, :wind) == "10 0 90 0 0"
+  for odds in ["0 0 100 0 0", "84 3 5 5 3"] {
+    tab.click("Undo")
+    expect odds_after(other, :wind) == odds
+  }
+}
+
+test "another tab's lengths aren't lost to this one's slider, and are a step of their own" {
+  (tab, other) = (open_tab("/"), open_tab("/"))
+  tab.type("Length of sun", "6")
+  other.type("Length of snow", "9")
+  tab.type("Length of sun", "7")
+  expect lengths(other) == "7 1 1 1 9"
+  tab.click("Undo")
+  expect lengths(other) == "6 1 1 1 9"
+  tab.click("Undo")
+  expect lengths(other) == "6 1 1 1 1"
+}

@@ -88,18 +88,6 @@ test "a length that's changed again after Undo makes a new step" {
   expect lengths(tab) == "1 1 1 1 1"
 }
 
-test "another tab's lengths aren't lost to this one's slider, and are a step of their own" {
-  (tab, other) = (open_tab("/"), open_tab("/"))
-  tab.type("Length of sun", "6")
-  other.type("Length of snow", "9")
-  tab.type("Length of sun", "7")
-  expect lengths(other) == "7 1 1 1 9"
-  tab.click("Undo")
-  expect lengths(other) == "6 1 1 1 9"
-  tab.click("Undo")
-  expect lengths(other) == "6 1 1 1 1"
-}
-
 type Gesture = slider_drag | arrow_keys | stroke | regretted_stroke
 
 // Each gesture is made on the sun wheel, where it could be confused with the one before.

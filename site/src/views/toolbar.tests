@@ -31,19 +31,6 @@ test "Undo brings back wheels that a preset replaced, and a whole slide is one s
   expect odds_after(tab, :wind) == "84 3 5 5 3"
 }
 
-test "another tab's wheels aren't lost to this one's slider" {
-  (tab, other) = (open_tab("/"), open_tab("/"))
-  tab.type("Sun after wind", "84")
-  other.type("Climate", "Clockwork")
-  other.click("Replace them")
-  tab.type("Sun after wind", "10")
-  expect odds_after(other, :wind) == "10 0 90 0 0"
-  for odds in ["0 0 100 0 0", "84 3 5 5 3"] {
-    tab.click("Undo")
-    expect odds_after(other, :wind) == odds
-  }
-}
-
 test "the wheels can be changed even when they can't be saved" {
   tab = open_tab("/")
   tab.set_storage_full(true)
