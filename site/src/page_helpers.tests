@@ -28,6 +28,17 @@ pub fn set_lengths(tab: BrowserTab, chosen: Str) {
   for i, length in chosen.words().list() { tab.type("Length of {Weather.all[i].name}", length) }
 }
 
+// The places are fractions of the slider's length.
+pub fn drag_slider(tab: BrowserTab, label: Str, places: [F64]) {
+  box = tab.bounding_box(label)
+  for i, place in places {
+    tab.point_at(label, place * box.width, box.height / 2.0)
+    if i == 0 { tab.pointer_down() }
+  }
+
+  tab.pointer_up()
+}
+
 pub fn wheel(weather: Weather) -> Text { css("#after-{weather.name} .wheel") }
 
 // Goes a quarter turn clockwise from the top of a wheel, and leaves the pointer down.

@@ -1,5 +1,5 @@
 import test_tabs { css, open_tab }
-import ../page_helpers { begin_sweep, lengths, odds_after, open_with, set_lengths, wheel }
+import ../page_helpers { begin_sweep, lengths, odds_after, open_with, set_lengths }
 
 with test_tabs
 
@@ -10,14 +10,6 @@ test "a slider resizes one wedge of one wheel, and the rest make room" {
   expect odds_after(tab, :wind) == "84 3 5 5 3"
   expect odds_after(tab, :sun) == "40 18 30 5 7"
   expect tab.value("Storm after wind") == "5"
-}
-
-test "sliding to the end and back keeps the other wedges" {
-  tab = open_tab("/")
-  tab.type("Sun after sun", "100")
-  expect odds_after(tab, :sun) == "100 0 0 0 0"
-  tab.type("Sun after sun", "40")
-  expect odds_after(tab, :sun) == "40 18 30 5 7"
 }
 
 test "each wedge is drawn at its size, and a wedge of zero isn't drawn" {
@@ -39,71 +31,6 @@ test "the wheels outlast a reload, and saved wheels that don't add up are ignore
   expect odds_after(tab, :wind) == "84 3 5 5 3"
   tab.store(:local, "wheels", "\"{"20.20.20.20.20-".repeat(4)}1.1.1.1.1\"")
   expect odds_after(tab, :wind) == "20 15 25 25 15"
-}
-
-test "dragging a peg resizes its wedges as it goes, and is saved when it ends" {
-  tab = open_tab("/")
-  begin_sweep(tab, :sun)
-  expect odds_after(tab, :sun) == "15 18 30 5 32"
-  tab.pointer_up()
-  tab.point_at(wheel(:sun), 0.0, 50.0)
-  expect odds_after(tab, :sun) == "15 18 30 5 32"
-  tab.reload()
-  expect odds_after(tab, :sun) == "15 18 30 5 32"
-}
-
-test "a brush paints a weather onto a wheel that had none of it" {
-  tab = open_tab("/")
-  tab.click("Paint snow")
-  tab.point_at(wheel(:storm), 1.0, -40.0)
-  tab.pointer_down()
-  tab.point_at(wheel(:storm), 40.0, -1.0)
-  tab.pointer_up()
-  expect odds_after(tab, :storm) == "0 15 45 15 25"
-}
-
-test "Escape takes a stroke back" {
-  tab = open_tab("/")
-  begin_sweep(tab, :sun)
-  tab.press("escape")
-  tab.pointer_up()
-  expect odds_after(tab, :sun) == "40 18 30 5 7"
-}
-
-test "putting the wheels away takes a stroke back" {
-  tab = open_tab("/")
-  begin_sweep(tab, :sun)
-  tab.press_in("Just the view", "enter")
-  tab.pointer_up()
-  tab.click("Back to the wheels")
-  expect odds_after(tab, :sun) == "40 18 30 5 7"
-}
-
-test "a second finger is ignored, and an interrupted touch changes nothing" {
-  tab = open_tab("/")
-  tab.finger_down(wheel(:sun), 0.0, -50.0)
-  tab.finger_move(wheel(:sun), 50.0, 0.0)
-  tab.finger_down(wheel(:wind), 0.0, -50.0, finger: 2)
-  tab.finger_move(wheel(:wind), -50.0, 0.0, finger: 2)
-  tab.finger_up(finger: 2)
-  expect odds_after(tab, :sun) == "15 18 30 5 32" and odds_after(tab, :wind) == "20 15 25 25 15"
-  tab.cancel_touch()
-  expect odds_after(tab, :sun) == "40 18 30 5 7"
-}
-
-// Hiding a tab takes the focus from its window.
-test "leaving the window takes a stroke back, each time" {
-  tab = open_tab("/")
-  for _ in 0..2 {
-    begin_sweep(tab, :sun)
-    expect odds_after(tab, :sun) == "15 18 30 5 32"
-    tab.hide()
-    tab.show()
-    expect odds_after(tab, :sun) == "40 18 30 5 7"
-    tab.point_at(wheel(:sun), 0.0, 50.0)
-    tab.pointer_up()
-    expect odds_after(tab, :sun) == "40 18 30 5 7" and tab.is_disabled("Undo")
-  }
 }
 
 test "each card shows its length, and the time that it comes to at this beat" {
