@@ -1,5 +1,5 @@
 import test_tabs { BrowserTab, becomes_true, css, open_tab, wait }
-import ../page_helpers { gauges }
+import ../page_helpers { gauges, standstill }
 
 with test_tabs
 
@@ -24,6 +24,29 @@ test "snow lies on after it has stopped falling" {
   expect tab.count(css(".flakes.shown")) == 2
   tab.click("Skip to sun")
   expect tab.count(css(".flakes.shown")) == 0 and tab.count(css(".snow-cover[opacity='0.7']")) == 3
+}
+
+fn rainbow_opacity(tab: BrowserTab) -> F64 {
+  tab.attribute(css(".rainbow"), "opacity")?.to_float() else panic("the rainbow has no opacity")
+}
+
+test "a rainbow comes only in sun after rain, and fades as the ground dries" {
+  tab = open_tab("/?wheels={standstill}")
+  always(
+    () => rainbow_opacity(tab) == 0.0,
+    () => {
+      wait(1s)
+      tab.click("Skip to storm")
+      wait(15s)
+    },
+  )
+
+  tab.click("Skip to sun")
+  expect rainbow_opacity(tab) >= 0.5
+  wait(45s)
+  expect rainbow_opacity(tab) == 0.1
+  wait(10s)
+  expect rainbow_opacity(tab) == 0.0
 }
 
 // A storm lasts 20 seconds, and then it's sunny for good.

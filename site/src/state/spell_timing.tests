@@ -1,6 +1,6 @@
 // When a spell ends, and what can bring that forward or put it off.
-import test_tabs { open_tab, wait }
-import ../page_helpers { current_wheel, set_lengths, spin_caption }
+import test_tabs { css, open_tab, wait }
+import ../page_helpers { current_wheel, lately, set_lengths, spin_caption }
 
 with test_tabs
 
@@ -82,4 +82,50 @@ test "skipping to a weather calls off a spin" {
   tab.click("Skip to snow")
   wait(5100ms)
   expect spin_caption(tab) == "Snow · spins in 0:12"
+}
+
+test "no other control skips or spins, or moves the end of a spell" {
+  tab = open_tab("/")
+  tab.type("Climate", "Clockwork")
+  tab.click("Skip to drizzle")
+  wait(5s)
+  always(
+    () => tab.name_of(css(".scene")) == "A cottage and its yard in the drizzle",
+    () => {
+      for button in ["Copy a link", "Paint snow", "Move pegs"] { tab.click(button) }
+      for button in ["Just the view", "Back to the wheels", "Listen", "Mute"] { tab.click(button) }
+      tab.type("Volume", "30")
+      tab.type("Sun after wind", "10")
+      for button in ["Undo", "Redo"] { tab.click(button) }
+      tab.type("Climate", "April showers")
+      tab.click("Keep mine")
+    },
+  )
+
+  wait(11_900ms)
+  expect spin_caption(tab) == "Drizzle · spins in 0:01"
+  wait(100ms)
+  expect spin_caption(tab) == "Spinning…"
+  wait(2900ms)
+  expect lately(tab) == "Sun Drizzle"
+  wait(100ms)
+  expect spin_caption(tab) == "It lands on storm"
+}
+
+test "the present weather's Now button neither starts its spell again nor calls off its spin" {
+  tab = open_tab("/")
+  tab.type("Climate", "Clockwork")
+  tab.click("Skip to wind")
+  wait(10s)
+  tab.click("Now it’s wind")
+  wait(6900ms)
+  expect spin_caption(tab) == "Wind · spins in 0:01"
+  wait(100ms)
+  expect spin_caption(tab) == "Spinning…"
+  wait(1s)
+  tab.click("Now it’s wind")
+  wait(1900ms)
+  expect spin_caption(tab) == "Spinning…"
+  wait(100ms)
+  expect spin_caption(tab) == "It lands on drizzle" and lately(tab) == "Sun Wind Drizzle"
 }

@@ -109,3 +109,15 @@ test "nothing that another pointer does changes a stroke" {
   tab.reload()
   expect odds_after(tab, :sun) == "15 18 30 5 32" and odds_after(tab, :wind) == "20 15 25 25 15"
 }
+
+// Only a script can drag with the right button, so test/mouse.mjs does that.
+test "a press on the hub begins no stroke, wherever it goes next" {
+  tab = open_tab("/")
+  tab.click("Paint snow")
+  tab.point_at(wheel(:sun), 0.0, 0.0)
+  tab.pointer_down()
+  tab.point_at(wheel(:sun), 0.0, -50.0)
+  tab.point_at(wheel(:sun), 50.0, 0.0)
+  tab.pointer_up()
+  expect odds_after(tab, :sun) == "40 18 30 5 7" and tab.is_disabled("Undo")
+}

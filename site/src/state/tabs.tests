@@ -1,7 +1,7 @@
 // All of a browser's tabs share one climate, and each has its own Undo.
 import random
 import test_tabs { open_tab }
-import ../page_helpers { lengths, odds_after }
+import ../page_helpers { begin_sweep, lengths, odds_after, wheel }
 
 with test_tabs
 
@@ -171,4 +171,22 @@ test "another tab's lengths aren't lost to this one's slider, and are a step of 
   expect lengths(other) == "6 1 1 1 9"
   tab.click("Undo")
   expect lengths(other) == "6 1 1 1 1"
+}
+
+test "another tab's change takes back a stroke that's under way, and is the only step" {
+  (tab, other) = (open_tab("/"), open_tab("/"))
+  begin_sweep(tab, :sun)
+  expect odds_after(tab, :sun) == "15 18 30 5 32"
+  other.type("Length of snow", "9")
+  always(
+    () => odds_after(tab, :sun) == "40 18 30 5 7",
+    () => {
+      tab.point_at(wheel(:sun), 0.0, 50.0)
+      tab.pointer_up()
+    },
+  )
+
+  expect lengths(tab) == "1 1 1 1 9"
+  tab.click("Undo")
+  expect lengths(tab) == "1 1 1 1 1" and tab.is_disabled("Undo")
 }
