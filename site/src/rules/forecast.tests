@@ -1,4 +1,5 @@
 import ./samples { Sketch, climate_from, climate_of }
+import ./slow_model { chances_after_ages }
 
 fn percents(climate: Climate, start: Weather) -> List<F64> {
   forecast = Forecast(climate, start)
@@ -43,27 +44,19 @@ test "a trap takes all the time in the end, however hard it is to reach" {
   expect not Forecast { parts: [99, 1, 0, 0, 0] }.is_steady(climate)
 }
 
-// The chances of each weather after 2^50 turns, on each of which a coin decides whether to spin.
-// The coin breaks up cycles, and doesn't change the shares.
-fn chances_after_ages(climate: Climate) -> List<List<F64>> {
-  var chances = Weather.all.map(
+// On each turn, a coin decides whether to spin. That breaks up cycles, and doesn't change the
+// shares.
+fn chances_in_one_turn(climate: Climate) -> List<List<F64>> {
+  Weather.all.map(
     from => Weather.all.map(
       to => F64(climate.odds(from, to)) / 200.0 + (if from == to { 0.5 } else { 0.0 })
     )
   )
-  for _ in 0..50 {
-    chances = chances.map(row => {
-      doubled = List.filled_by(5, to => List.filled_by(5, via => row[via] * chances[via][to]).sum())
-      doubled.map(chance => chance / doubled.sum())
-    })
-  }
-
-  chances
 }
 
 test "the shares match a slow model that spins for ages" (sketch: Sketch, start: Weather) {
   climate = climate_from(sketch)
-  expected = chances_after_ages(climate)[Int(start)]
+  expected = chances_after_ages(chances_in_one_turn(climate))[Int(start)]
   for i, percent in percents(climate, start) {
     expect percent.is_near(100.0 * expected[i], 0.000001)
   }

@@ -1,6 +1,7 @@
 import ./forecast { Forecast }
 import ./climate { Length }
 import ./samples { Sketch, climate_from, climate_of, wheel_cut_at }
+import ./slow_model { chances_after_ages }
 import ./wheel { Percent }
 
 fn fractions(climate: Climate, start: Weather) -> List<F64> {
@@ -50,26 +51,16 @@ test "halves round up" {
     == Stays { tenths_an_hour: 3, seconds_each: 13 }
 }
 
-// The chances of each weather after 2^60 turns, each of which ends the spell with a chance of one
-// in twice its length. So on average a spell lasts in proportion to its length, and no cycle stays
-// in step.
-fn chances_after_ages(climate: Climate, start: Weather) -> List<F64> {
-  var chances = Weather.all.map(from => {
+// Each turn ends the spell with a chance of one in twice its length. So on average a spell lasts in
+// proportion to its length, and no cycle stays in step.
+fn chances_in_one_turn(climate: Climate) -> List<List<F64>> {
+  Weather.all.map(from => {
     ending = 0.5 / F64(climate.length(from))
     Weather.all.map(
       to => ending * F64(climate.odds(from, to)) / 100.0
         + (if from == to { 1.0 - ending } else { 0.0 })
     )
   })
-
-  for _ in 0..60 {
-    chances = chances.map(row => {
-      doubled = List.filled_by(5, to => List.filled_by(5, via => row[via] * chances[via][to]).sum())
-      doubled.map(chance => chance / doubled.sum())
-    })
-  }
-
-  chances[Int(start)]
 }
 
 test "the shares of the time match a slow model that waits for ages" (
@@ -77,7 +68,7 @@ test "the shares of the time match a slow model that waits for ages" (
   start: Weather,
 ) {
   climate = climate_from(sketch)
-  expected = chances_after_ages(climate, start)
+  expected = chances_after_ages(chances_in_one_turn(climate))[Int(start)]
   for i, fraction in fractions(climate, start) { expect fraction.is_near(expected[i], 0.00000001) }
 }
 
