@@ -2,13 +2,14 @@
 // Tries everything that the reader or the browser can do to the built page's sound, from every
 // situation that those can lead to. There's sound just when it's both wanted and allowed.
 import assert from "node:assert/strict";
+import { eventually } from "./support/page.mjs";
 import {
   buttonSays,
-  eventually,
+  fallsSilent,
   isPlaying,
   listeningTest,
   refusalNotice,
-} from "./support/listener.mjs";
+} from "./support/wiretap.mjs";
 
 // The browser's own steps, and the ways in which it can refuse a press.
 const changes = { running: ["suspend", "close"], suspended: ["resume", "close"], closed: [] };
@@ -29,8 +30,7 @@ async function pressRefused(page, how) {
   await page.click("Listen");
   await eventually("it says why", () => page.shows(refusalNotice));
   await page.refuse(null);
-  await page.run(() => document.querySelector(".toast button").click());
-  await eventually("the notice goes", async () => !(await page.shows(refusalNotice)));
+  await page.dismissNotice();
 }
 
 // Takes one step, checks the page, and returns what should now be so.
@@ -52,7 +52,7 @@ async function take(page, step, { isWanted, isHeard }) {
   if (isHeard) {
     await isPlaying(page);
   } else {
-    await eventually("it's silent", () => page.isSilent(0.2));
+    await fallsSilent(page, 0.2);
     assert.equal(await page.label(), "Listen");
     if (wasMuted) assert.ok(await page.run(() => readings.every((it) => it.left + it.right === 0)));
   }

@@ -3,8 +3,9 @@
 import assert from "node:assert/strict";
 import { test } from "node:test";
 import { setTimeout as sleep } from "node:timers/promises";
-import { eventually, isPlaying, openPage } from "./support/listener.mjs";
+import { eventually, openPage } from "./support/page.mjs";
 import { holdTimers, skipAhead } from "./support/time.mjs";
+import { isPlaying, openTappedPage } from "./support/wiretap.mjs";
 
 // Runs in the page. At each frame it notes whatever is playing in the scene and doesn't loop, such
 // as a flash, a drip, a fade or a bird's flight. It looks after the page has drawn that frame.
@@ -28,16 +29,13 @@ function watchScene() {
   eachFrame();
 }
 
-async function openWithMotion(context) {
-  const page = await openPage(context);
-
+async function allowMotion(page) {
   // A small scene is cheap to animate.
   const small = { width: 240, height: 200, deviceScaleFactor: 1, mobile: false };
   await page.command("Emulation.setDeviceMetricsOverride", small);
   const features = [{ name: "prefers-reduced-motion", value: "no-preference" }];
   await page.command("Emulation.setEmulatedMedia", { features });
   await page.run(watchScene);
-  return page;
 }
 
 const startWatching = (page) => page.run(() => (played.clear(), (framesSeen = 0)));
@@ -93,7 +91,8 @@ const capitalized = (word) => word[0].toUpperCase() + word.slice(1);
 
 for (const [absence, goAway] of Object.entries(absences)) {
   test(`after a while ${absence}, nothing old is played`, { timeout: 180_000 }, async (context) => {
-    const page = await openWithMotion(context);
+    const page = await openPage(context);
+    await allowMotion(page);
     for (const [before, after] of changes) {
       await page.slide(`${capitalized(after)} after ${before}`, 100);
       await page.slide(`${capitalized(after)} after ${after}`, 100);
@@ -108,7 +107,8 @@ for (const [absence, goAway] of Object.entries(absences)) {
 }
 
 test("with sound too, only later weather is played", { timeout: 180_000 }, async (context) => {
-  const page = await openWithMotion(context);
+  const page = await openTappedPage(context);
+  await allowMotion(page);
   await page.slide("Sun after storm", 100);
   await page.slide("Sun after sun", 100);
   await page.click("Listen", "Skip to storm");

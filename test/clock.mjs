@@ -3,7 +3,8 @@
 import assert from "node:assert/strict";
 import { describe, test } from "node:test";
 import { setTimeout as sleep } from "node:timers/promises";
-import { eventually, openPage } from "./support/listener.mjs";
+import { eventually, openPage } from "./support/page.mjs";
+import { skipAhead } from "./support/time.mjs";
 
 // When the page's countdown says that the next spin will come, in seconds by the page's clock.
 const spinTime = (page) =>
@@ -55,12 +56,12 @@ describe("the weather keeps its pace", { concurrency: true, timeout: 180_000 }, 
       await spinIsDueAt(page, due);
     }
 
+    // The last late timer has to go off first.
+    await page.run(() => (lateness = 0));
+    await sleep(5000);
+
     // After a day's sleep, it makes up just two minutes.
-    await page.run(() => {
-      const now = performance.now.bind(performance);
-      lateness = 0;
-      setTimeout(() => (performance.now = () => now() + 86_400_000), 5000);
-    });
+    await skipAhead(page, 86_400);
     await spinIsDueAt(page, due + 86_400 - 120);
   });
 });

@@ -1,8 +1,14 @@
 #!/usr/bin/env node
 // However the sound stops and comes back, none of the weather from before is heard in it.
 import assert from "node:assert/strict";
-import { buttonSays, eventually, isPlaying, listeningTest, stormy } from "./support/listener.mjs";
 import { holdTimers, skipAhead } from "./support/time.mjs";
+import {
+  buttonSays,
+  fallsSilent,
+  isPlaying,
+  listeningTest,
+  stormIsHeard,
+} from "./support/wiretap.mjs";
 
 const suspend = (page) => page.unasked("suspend");
 const resume = (page) => page.unasked("resume");
@@ -52,10 +58,10 @@ for (const [way, stop, bringBack] of ways) {
   listeningTest(`after ${way}, a storm that has passed isn't heard`, async (page) => {
     await page.slide("Sun after storm", 100);
     await page.click("Skip to storm");
-    await eventually("the storm is heard", async () => (await page.loudness()) > stormy);
+    await stormIsHeard(page);
     await holdTimers(page);
     await stop(page);
-    await eventually("it's silent", () => page.isSilent(0.2));
+    await fallsSilent(page, 0.2);
 
     // That's long enough for the storm to end, and for the gutters to drip dry.
     await skipAhead(page, 115);

@@ -2,20 +2,20 @@
 // Listens to the built page as the browser stops and starts its audio unasked.
 import assert from "node:assert/strict";
 import { setTimeout as sleep } from "node:timers/promises";
+import { eventually } from "./support/page.mjs";
 import {
   buttonSays,
-  eventually,
+  fallsSilent,
   isPlaying,
   listeningTest,
   refusalNotice,
-} from "./support/listener.mjs";
+} from "./support/wiretap.mjs";
 
 listeningTest("when the audio is suspended, the weather goes on until Listen", async (page) => {
-  const countdown = () => page.run(() => document.querySelector("#spin-caption").textContent);
   await page.unasked("suspend");
   await buttonSays(page, "Listen");
-  const before = await countdown();
-  await eventually("the countdown goes on", async () => (await countdown()) !== before);
+  const before = await page.spinCaption();
+  await eventually("the countdown goes on", async () => (await page.spinCaption()) !== before);
   await page.click("Listen");
   await isPlaying(page);
 });
@@ -42,7 +42,7 @@ listeningTest("when the audio is closed, one press brings sound", async (page) =
 
 listeningTest("after Mute, audio that resumes by itself is silent", async (page) => {
   await page.click("Mute");
-  await eventually("it's silent", () => page.isSilent());
+  await fallsSilent(page);
   const [silent] = await Promise.all([page.isSilent(), page.unasked("resume")]);
   assert.ok(silent);
   assert.equal(await page.label(), "Listen");

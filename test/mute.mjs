@@ -1,29 +1,30 @@
 #!/usr/bin/env node
 // Listens to the built page across Mute and Listen.
 import assert from "node:assert/strict";
-import { audible, eventually, listeningTest, stormy } from "./support/listener.mjs";
+import { eventually } from "./support/page.mjs";
+import { fallsSilent, listeningTest, soundComesOut, stormIsHeard } from "./support/wiretap.mjs";
 
 listeningTest("Mute stops the sound, and nothing but Listen brings it back", async (page) => {
   await page.click("Mute");
-  await eventually("it's silent", () => page.isSilent());
+  await fallsSilent(page);
   await page.click("Skip to storm");
   await page.slide("Volume", 80);
   assert.ok(await page.isSilent());
   await page.click("Listen");
-  await eventually("the storm is heard", async () => (await page.loudness()) > stormy);
+  await stormIsHeard(page);
 });
 
 listeningTest("listening again, however soon, leaves just one synthesizer", async (page) => {
   await page.click("Mute");
-  await eventually("it's silent", () => page.isSilent());
+  await fallsSilent(page);
   await page.click("Listen");
-  await eventually("sound comes out", async () => (await page.loudness()) > audible);
+  await soundComesOut(page);
   assert.equal(await page.synthesizersPlaying(), 1);
 
   // The first readings after this may still be from before it, so they're passed over.
   await page.click("Mute", "Listen", "Mute", "Listen", "Mute", "Listen");
   await page.record(0.5);
-  await eventually("sound comes out", async () => (await page.loudness()) > audible);
+  await soundComesOut(page);
   assert.equal(await page.synthesizersPlaying(), 1);
 });
 
@@ -41,7 +42,7 @@ listeningTest("each drip is heard once, unless it fell during Mute", async (page
   await page.shower();
   await drain();
   await page.click("Listen");
-  await eventually("sound comes out", async () => (await page.loudness()) > audible);
+  await soundComesOut(page);
   await page.record(2);
   assert.ok((await page.dripsSeen()) > drips);
   assert.equal(await page.dripsHeard(), drips);

@@ -3,7 +3,14 @@
 import assert from "node:assert/strict";
 import { test } from "node:test";
 import { setTimeout as sleep } from "node:timers/promises";
-import { buttonSays, eventually, isPlaying, openPage, stormy } from "./support/listener.mjs";
+import { eventually } from "./support/page.mjs";
+import {
+  buttonSays,
+  fallsSilent,
+  isPlaying,
+  openTappedPage,
+  stormIsHeard,
+} from "./support/wiretap.mjs";
 
 const limit = { timeout: 120_000 };
 const notice =
@@ -15,12 +22,11 @@ async function saysWhy(page) {
   await eventually("there's a notice", () => page.notices());
   assert.equal(await page.notices(), `${notice}×`);
   await buttonSays(page, "Listen");
-  await page.run(() => document.querySelector(".toast button").click());
-  await eventually("the notice goes", async () => !(await page.notices()));
+  await page.dismissNotice();
 }
 
 test("Listen blames the connection, and works once it's back", limit, async (context) => {
-  const page = await openPage(context);
+  const page = await openTappedPage(context);
   await page.slide("Storm after storm", 100);
   page.setNetworkFault(drop);
   for (let presses = 0; presses < 2; presses++) {
@@ -32,7 +38,7 @@ test("Listen blames the connection, and works once it's back", limit, async (con
   page.setNetworkFault(null);
   await page.click("Listen");
   await isPlaying(page);
-  await eventually("the storm is heard", async () => (await page.loudness()) > stormy);
+  await stormIsHeard(page);
   assert.equal(await page.notices(), "");
 });
 
@@ -53,7 +59,7 @@ const meanwhiles = {
 
 // New audio has to load the script again, so each round begins by closing the last one's.
 test("however loading fails, the next Listen brings sound", limit, async (context) => {
-  const page = await openPage(context);
+  const page = await openTappedPage(context);
   await page.slide("Sun after sun", 100);
   for (const [fault, fail] of Object.entries(faults)) {
     for (const [meanwhile, act] of Object.entries(meanwhiles)) {
@@ -89,12 +95,12 @@ test("however loading fails, the next Listen brings sound", limit, async (contex
 });
 
 test("once there has been sound, Listen needs no network", limit, async (context) => {
-  const page = await openPage(context);
+  const page = await openTappedPage(context);
   await page.click("Listen");
   await isPlaying(page);
   page.setNetworkFault(drop);
   await page.click("Mute", "Listen", "Mute");
-  await eventually("it's silent", () => page.isSilent(0.2));
+  await fallsSilent(page, 0.2);
   await page.click("Listen");
   await isPlaying(page);
 });

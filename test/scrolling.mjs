@@ -3,7 +3,7 @@
 import assert from "node:assert/strict";
 import { test } from "node:test";
 import { setTimeout as sleep } from "node:timers/promises";
-import { openPage } from "./support/listener.mjs";
+import { openPage } from "./support/page.mjs";
 
 const limit = { timeout: 120_000 };
 

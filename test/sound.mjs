@@ -2,18 +2,27 @@
 // Listens to the built page in Chromium, since a page test can't hear what reaches the speakers.
 import assert from "node:assert/strict";
 import { test } from "node:test";
-import { audible, eventually, listeningTest, openPage, stormy } from "./support/listener.mjs";
+import { eventually } from "./support/page.mjs";
+import {
+  audible,
+  fallsSilent,
+  listeningTest,
+  openTappedPage,
+  soundComesOut,
+  stormIsHeard,
+  stormy,
+} from "./support/wiretap.mjs";
 
 listeningTest("sound follows the volume and the weather, even in a hidden tab", async (page) => {
   await page.click("Skip to storm");
-  await eventually("the storm is heard", async () => (await page.loudness()) > stormy);
+  await stormIsHeard(page);
   await page.slide("Volume", 20);
   await eventually("it's soft", async () => (await page.loudness()) < stormy / 4);
   assert.ok((await page.loudness()) > audible);
   await page.slide("Volume", 0);
-  await eventually("it's silent", () => page.isSilent());
+  await fallsSilent(page);
   await page.slide("Volume", 70);
-  await eventually("it's loud again", async () => (await page.loudness()) > stormy);
+  await stormIsHeard(page);
 
   await page.slide("Sun after storm", 100);
   await page.click("Spin now");
@@ -25,7 +34,7 @@ listeningTest("sound follows the volume and the weather, even in a hidden tab", 
 
 listeningTest("a Mute that comes as the sound is starting doesn't spoil Listen", async (page) => {
   await page.click("Mute");
-  await eventually("it's silent", () => page.isSilent());
+  await fallsSilent(page);
 
   // The page is kept busy between two clicks, so it can't learn that the first started the audio.
   await page.run(() => {
@@ -35,15 +44,15 @@ listeningTest("a Mute that comes as the sound is starting doesn't spoil Listen",
     while (performance.now() < until);
     button.click();
   });
-  await eventually("it's silent", () => page.isSilent());
+  await fallsSilent(page);
 
   await page.click("Listen");
-  await eventually("sound comes out", async () => (await page.loudness()) > audible);
+  await soundComesOut(page);
 });
 
 // A browser hides the audio thread from a page that isn't on https.
 test("with no audio thread, it says why it's silent", { timeout: 120_000 }, async (context) => {
-  const page = await openPage(context);
+  const page = await openTappedPage(context);
   await page.run(() => delete BaseAudioContext.prototype.audioWorklet);
   await page.click("Listen");
   await eventually("it says why", () => page.shows("It needs Web Audio, on an https page."));

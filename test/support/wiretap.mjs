@@ -1,8 +1,8 @@
-// Works the page's controls, and measures what it sends to the speakers.
+// Measures what the page sends to the speakers, for the scripts that listen.
 import assert from "node:assert/strict";
 import { test } from "node:test";
 import { setTimeout as sleep } from "node:timers/promises";
-import { openTab } from "./chromium.mjs";
+import { eventually, openPage } from "./page.mjs";
 
 // Runs in the page. It puts a meter in front of the speakers, and a probe on each synthesizer. It
 // also lets a test play the browser's part in stopping and starting the audio.
@@ -51,60 +51,19 @@ function wiretap() {
   };
 }
 
-// The limit is generous, so that a busy machine only makes a test slower.
-export async function eventually(what, condition) {
-  const deadline = Date.now() + 45_000;
-  while (!(await condition())) {
-    if (Date.now() > deadline) throw new Error(`Gave up waiting until ${what}.`);
-    await sleep(50);
-  }
-}
-
-export async function openPage(context) {
-  const tab = await openTab(context, wiretap);
-  await eventually("the page loads", () => tab.run(() => !!document.querySelector(".listen")));
+export async function openTappedPage(context) {
+  const tab = await openPage(context, wiretap);
 
   return {
     ...tab,
 
-    // Several clicks come with no wait between them, but for the page to redraw.
-    click: (...labels) =>
-      tab.run(async (labels) => {
-        for (const label of labels) {
-          const buttons = [...document.querySelectorAll("button")];
-          buttons.find((button) => (button.ariaLabel ?? button.textContent) === label).click();
-          await new Promise((resolve) => setTimeout(resolve));
-        }
-      }, labels),
-
-    slide: (label, value) =>
-      tab.run((label, value) => {
-        const slider = document.querySelector(`[aria-label="${label}"]`);
-        slider.value = value;
-        slider.dispatchEvent(new Event("input", { bubbles: true }));
-      }, label, value),
-
     label: () => tab.run(() => document.querySelector(".listen button").textContent),
-
-    shows: (text) => tab.run((text) => document.body.innerText.includes(text), text),
-
-    notices: () =>
-      tab.run(() => [...document.querySelectorAll(".toast")].map((it) => it.textContent).join()),
 
     // Has the browser "suspend", "resume" or "close" the audio.
     unasked: (change) => tab.run((change) => unasked(change), change),
 
     // The browser may "reject" a request to resume, "ignore" it, or "throw" at new audio too.
     refuse: (how) => tab.run((how) => (refusal = how), how),
-
-    gutterWater: () => tab.run(() => parseInt(document.querySelector(".gauge dd").textContent)),
-
-    // The roof's drips so far, which the scene numbers from zero.
-    dripsSeen: () =>
-      tab.run(() => {
-        const latest = [...document.querySelectorAll("#roof-gutter .drip")].at(-1);
-        return latest ? Number(latest.dataset.number) + 1 : 0;
-      }),
 
     // A moment of storm, and then sun. That scares off the birds, and wets the gutters.
     shower: () =>
@@ -186,8 +145,18 @@ export async function buttonSays(page, expected) {
   assert.equal(label, expected);
 }
 
+// These three wait for what they name. `seconds` is how long each try listens for.
+export const soundComesOut = (page, seconds) =>
+  eventually("sound comes out", async () => (await page.loudness(seconds)) > audible);
+
+export const stormIsHeard = (page) =>
+  eventually("the storm is heard", async () => (await page.loudness()) > stormy);
+
+export const fallsSilent = (page, seconds) =>
+  eventually("it's silent", () => page.isSilent(seconds));
+
 export async function isPlaying(page) {
-  await eventually("sound comes out", async () => (await page.loudness(0.2)) > audible);
+  await soundComesOut(page, 0.2);
   assert.equal(await page.label(), "Mute");
   assert.equal(await page.synthesizersPlaying(), 1);
 }
@@ -195,12 +164,12 @@ export async function isPlaying(page) {
 // Each test begins with Listen, on wheels that keep sun or storm until it skips to another weather.
 export function listeningTest(title, steps) {
   test(title, { timeout: 120_000 }, async (context) => {
-    const page = await openPage(context);
+    const page = await openTappedPage(context);
     await page.slide("Sun after sun", 100);
     await page.slide("Storm after storm", 100);
     assert.equal(await page.synthesizersPlaying(), 0);
     await page.click("Listen");
-    await eventually("sound comes out", async () => (await page.loudness()) > audible);
+    await soundComesOut(page);
     await steps(page);
   });
 }
