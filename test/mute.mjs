@@ -1,7 +1,7 @@
 #!/usr/bin/env node
 // Listens to the built page across Mute and Listen.
 import assert from "node:assert/strict";
-import { eventually } from "./support/page.mjs";
+import { guttersEmpty } from "./support/page.mjs";
 import { fallsSilent, listeningTest, soundComesOut, stormIsHeard } from "./support/wiretap.mjs";
 
 listeningTest("Mute stops the sound, and nothing but Listen brings it back", async (page) => {
@@ -29,10 +29,8 @@ listeningTest("listening again, however soon, leaves just one synthesizer", asyn
 });
 
 listeningTest("each drip is heard once, unless it fell during Mute", async (page) => {
-  const drain = () => eventually("the gutters empty", async () => (await page.gutterWater()) === 0);
-
   await page.shower();
-  await drain();
+  await guttersEmpty(page);
   await page.record(2);
   const drips = await page.dripsSeen();
   assert.ok(drips >= 3);
@@ -40,7 +38,7 @@ listeningTest("each drip is heard once, unless it fell during Mute", async (page
 
   await page.click("Mute");
   await page.shower();
-  await drain();
+  await guttersEmpty(page);
   await page.click("Listen");
   await soundComesOut(page);
   await page.record(2);

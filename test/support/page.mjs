@@ -58,3 +58,6 @@ export async function openPage(context, preload = () => {}) {
       }),
   };
 }
+
+export const guttersEmpty = (page) =>
+  eventually("the gutters empty", async () => (await page.gutterWater()) === 0);
