@@ -8,6 +8,8 @@ import ./audio/tones
 import ./rules/weather { Weather }
 import ./rules/world { World }
 import ./scene/scene { Scene }
+import ./state/gestures
+import ./state/history
 import ./state/outdoors
 import ./state/workshop
 import ./views/forecast_panel { ForecastPanel }
@@ -25,8 +27,8 @@ claim never uses tones.bucket_drip except [Synth.follow]
 claim never uses World.begin_spell except [World.tick, outdoors.summon]
 claim never uses World.start_spin except [World.spin_if_due, outdoors.spin_now]
 
-// Wheels that someone has made aren't replaced unless they agree.
-claim before workshop.replace_wheels(next) {
+// Wheels and lengths that someone has made aren't replaced unless they agree.
+claim before workshop.replace_climate(next) {
   workshop.preset is not none or next == workshop.climate or dialog.confirm returned true
 }
 
@@ -42,19 +44,19 @@ var keys = shortcuts.Listener()
 
 fn press(event: KeyEvent) {
   // While the wheels are put away, no key saves a change to them.
-  claim if old @is_reading { workshop.save never called }
+  claim if old @is_reading { history.save never called }
 
   if @is_reading { return }
   match @keys.press(event, commands) {
     some(:undo) => workshop.undo_change()
     some(:redo) => workshop.redo_change()
-    none => if event.key == "Escape" { workshop.cancel_stroke() }
+    none => if event.key == "Escape" { gestures.cancel_stroke() }
   }
 }
 
 // A wheel that's put away in the middle of a stroke would never hear the finger lift.
 fn toggle_reading() {
-  workshop.cancel_stroke()
+  gestures.cancel_stroke()
   @is_reading = not @is_reading
 }
 

@@ -1,4 +1,4 @@
-// Wheels can be sent to a friend in a link.
+// A climate can be sent to a friend in a link.
 import browser
 import router
 import widgets/toasts
@@ -24,5 +24,9 @@ task open_link {
 
   shared = read_recipe(recipe)
     else return toasts.show("That link is damaged, so your wheels are as they were.", kind: :error)
-  workshop.offer_wheels(shared, "Replace your wheels with the ones in this link?", "Use the link’s")
+  workshop.offer_climate(
+    shared,
+    "Replace your wheels with the ones in this link?",
+    "Use the link’s",
+  )
 }

@@ -3,6 +3,7 @@ import ../rules/weather { Weather }
 import ../rules/wheel { draws }
 import ../rules/world { World, spin_seconds }
 import ../rules/yard { ticks_per_second }
+import ./history
 import ./preferences
 import ./workshop
 
@@ -91,7 +92,7 @@ pub fn spin_now() {
   }
 
   claim identical(@world.yard, old @world.yard)
-  claim workshop.save never called
+  claim history.save never called
 
   @world.start_spin(:change(Random.below(draws)))
 }

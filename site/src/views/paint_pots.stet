@@ -1,6 +1,6 @@
 import icons { Icon }
 import ../rules/weather { Weather }
-import ../state/workshop
+import ../state/gestures
 import ./symbols { WeatherIcon }
 
 pub view PaintPots() {
@@ -10,8 +10,8 @@ pub view PaintPots() {
         class="plain"
         aria-label="Move pegs"
         data-tip="Move pegs"
-        aria-pressed={workshop.brush is none}
-        on.click={workshop.choose_brush(none)}
+        aria-pressed={gestures.brush is none}
+        on.click={gestures.choose_brush(none)}
       >
         <Icon name={icons.hand}/>
       </button>
@@ -21,15 +21,15 @@ pub view PaintPots() {
           data-weather={weather.name}
           aria-label="Paint {weather.name}"
           data-tip="Paint {weather.name}"
-          aria-pressed={workshop.brush == weather}
-          on.click={workshop.choose_brush(weather)}
+          aria-pressed={gestures.brush == weather}
+          on.click={gestures.choose_brush(weather)}
         >
           <WeatherIcon weather={weather}/>
         </button>
       }
     </div>
     <p>
-      match workshop.brush {
+      match gestures.brush {
         some(weather) => "Sweep round any wheel to paint it with {weather.name}."
         none => "Drag a wheel’s pegs, or dip into a paint pot."
       }

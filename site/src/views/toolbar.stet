@@ -1,6 +1,7 @@
 import icons { Icon }
 import ../rules/recipe { Preset }
 import ../rules/world { Pace }
+import ../state/history
 import ../state/links
 import ../state/preferences
 import ../state/workshop
@@ -18,10 +19,10 @@ pub view Toolbar() {
         </select>
       </label>
       <div class="buttons">
-        <IconButton label="Undo" disabled={not workshop.can_undo} on.click={workshop.undo_change()}>
+        <IconButton label="Undo" disabled={not history.can_undo} on.click={workshop.undo_change()}>
           <Icon name={icons.undo_2}/>
         </IconButton>
-        <IconButton label="Redo" disabled={not workshop.can_redo} on.click={workshop.redo_change()}>
+        <IconButton label="Redo" disabled={not history.can_redo} on.click={workshop.redo_change()}>
           <Icon name={icons.redo_2}/>
         </IconButton>
         <IconButton label="Copy a link" on.click={links.copy_link()}>
@@ -34,7 +35,7 @@ pub view Toolbar() {
 
 fn offer_preset(name: Str) {
   preset = Preset.from_name(name) else return
-  workshop.offer_wheels(
+  workshop.offer_climate(
     preset.climate(),
     "Replace your wheels with “{preset.label}”?",
     "Replace them",

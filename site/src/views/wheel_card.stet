@@ -5,6 +5,7 @@ import ../rules/climate { longest_length }
 import ../rules/weather { Weather }
 import ../rules/wording { time_text }
 import ../rules/world { spell_seconds }
+import ../state/gestures
 import ../state/outdoors
 import ../state/preferences
 import ../state/workshop
@@ -47,22 +48,22 @@ fn position_of(event: PointerEvent) -> F64? {
 view PaintableWheel(weather: Weather) {
   <svg
     class="wheel"
-    class.brushing={workshop.brush is not none}
+    class.brushing={gestures.brush is not none}
     viewBox="-60 -60 120 120"
     role="img"
     aria-label="The {weather.name} wheel"
     on.pointerdown={
       if event.button == 0 and position_of(event) is some(position) {
-        workshop.begin_stroke(event.id, weather, position)
+        gestures.begin_stroke(event.id, weather, position)
       }
     }
     on.pointermove={
-      if position_of(event) is some(position) { workshop.move_stroke(event.id, position) }
+      if position_of(event) is some(position) { gestures.move_stroke(event.id, position) }
     }
-    on.pointerup={workshop.finish_stroke(event.id)}
-    on.pointercancel={workshop.cancel_stroke_of(event.id)}
+    on.pointerup={gestures.finish_stroke(event.id)}
+    on.pointercancel={gestures.cancel_stroke_of(event.id)}
   >
-    <Face rim={workshop.rim_of(weather)}/>
+    <Face rim={gestures.rim_of(weather)}/>
     <Hub weather={weather}/>
     if workshop.climate.odds(weather, weather) == 100 {
       <g class="no-way-out">
@@ -85,8 +86,8 @@ view WedgeSlider(from: Weather, to: Weather) {
       aria-label="{to.label} after {from.name}"
       style.--filled="{@size}%"
       level={@size}
-      on.slide={workshop.resize(from, to, value)}
-      on.release={workshop.end_slide(from, to)}
+      on.slide={gestures.slide_to(:wedge(from, to), value)}
+      on.release={gestures.end_slide(:wedge(from, to))}
     />
     <b>{@size}</b>
   </div>
@@ -108,8 +109,8 @@ view LengthSlider(weather: Weather) {
       aria-valuetext="{@beats}, {@time}"
       style.--filled="{100 * (@length - 1) / (longest_length - 1)}%"
       level={@length}
-      on.slide={workshop.set_length(weather, value)}
-      on.release={workshop.end_length_slide(weather)}
+      on.slide={gestures.slide_to(:length(weather), value)}
+      on.release={gestures.end_slide(:length(weather))}
     />
   </div>
 }
