@@ -1,7 +1,7 @@
 // How the forecast and its times are put into words.
 import ./climate { Climate, Group }
-import ./forecast { Forecast }
-import ./timing { Stays }
+import ./spell_shares { SpellShares }
+import ./time_shares { Stays }
 import ./weather { Weather }
 
 // Rounds to a tenth, but never so that something possible reads as 0% or something unsure as 100%.
@@ -40,12 +40,12 @@ pub fn trap_warning(trap: Group) -> Text {
   "The wheels can never leave the round of {names[..last].join(", ")} and {names[last]}."
 }
 
-pub fn trap_outlook(trap: Group, forecast: Forecast, now: Weather) -> Text {
-  part = forecast.part_in(trap)
+pub fn trap_outlook(trap: Group, spells: SpellShares, now: Weather) -> Text {
+  part = spells.part_in(trap)
   if trap.has(now) { return "They’re caught there now." }
   if part == 0 { return "They can’t get there from {now.name}." }
-  if part == forecast.whole() { return "Sooner or later they’ll end there." }
-  "The chance of ending there is {percent_text(part, forecast.whole())}."
+  if part == spells.whole() { return "Sooner or later they’ll end there." }
+  "The chance of ending there is {percent_text(part, spells.whole())}."
 }
 
 // Says why a weather has no share.

@@ -1,6 +1,6 @@
 import random
 import ./samples { climate_of, wheel_of }
-import ./timing { shares_of_time, stays_of }
+import ./time_shares { shares_of_time, stays_of }
 import ./wheel { draws }
 
 fn even_climate() -> Climate { climate_of([[20; 5]; 5]) }

@@ -1,6 +1,6 @@
 import icons { Icon }
-import ../rules/forecast { Forecast }
-import ../rules/timing { Share, shares_of_time, stays_of }
+import ../rules/spell_shares { SpellShares }
+import ../rules/time_shares { Share, shares_of_time, stays_of }
 import ../rules/weather { Weather }
 import ../rules/wording { absence, percent_text, stays_text, trap_outlook, trap_warning }
 import ../state/outdoors
@@ -8,10 +8,10 @@ import ../state/preferences
 import ../state/workshop
 import ./symbols { WeatherIcon }
 
-live forecast = Forecast(workshop.climate, outdoors.weather)
+live spell_shares = SpellShares(workshop.climate, outdoors.weather)
 live time_shares = shares_of_time(workshop.climate, outdoors.weather)
 live traps = workshop.climate.traps()
-live endings = @traps.count(trap => @forecast.part_in(trap) > 0)
+live endings = @traps.count(trap => @spell_shares.part_in(trap) > 0)
 
 pub view ForecastPanel() {
   <section class="forecast" aria-labelledby="forecast-title">
@@ -30,7 +30,7 @@ pub view ForecastPanel() {
         <p class="trap">
           <Icon name={icons.triangle_alert}/>
           <span>
-            <b>{trap_warning(trap)}</b>" {trap_outlook(trap, @forecast, outdoors.weather)}"
+            <b>{trap_warning(trap)}</b>" {trap_outlook(trap, @spell_shares, outdoors.weather)}"
           </span>
         </p>
       }

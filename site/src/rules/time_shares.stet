@@ -1,7 +1,10 @@
-// Each weather's long-run share of the time, how often it comes and how long it stays.
+// Each weather's long-run share of the time, how often it comes and how long it stays. These are
+// the figures that the forecast shows.
+//
+// Each share is checked, and long_run_time.stet proves that only the true one passes.
 import ./climate { Climate }
-import ./forecast { Forests, weigh_forests }
-import ./long_time { Tally, balanced_tally_has_the_share, is_share_of_time }
+import ./forests { Forests, weigh_forests }
+import ./long_run_time { Tally, balanced_tally_has_the_share, is_share_of_time }
 import ./weather { Weather }
 import ./world { Pace, spell_seconds }
 
@@ -24,7 +27,7 @@ pub fn shares_of_time(climate: Climate, start: Weather) -> List<Share> {
 
 fn share_of_time(climate: Climate, forests: Forests, start: Weather, weather: Weather) -> Share {
   claim is_share_of_time(climate, start, weather, result.part, result.whole)
-  claim if forests.parts[Int(start)][Int(weather)] == 0 { result.part == 0 }
+  claim if forests.fewest_roots[Int(start)][Int(weather)] == 0 { result.part == 0 }
 
   tally = tally_for(climate, forests, weather)
   if not tally.balances() { panic("the shares of the time don't fit the climate") }
@@ -34,20 +37,24 @@ fn share_of_time(climate: Climate, forests: Forests, start: Weather, weather: We
 }
 
 // A weather that lasts is in one ending, which is the only one that can follow from it. So its own
-// row of parts gives that ending's beats. Another start's part for it is the same as its own, but
+// row of weights gives that ending's beats. Another start's part for it is the same as its own, but
 // for being scaled by the chance of that ending.
 fn tally_for(climate: Climate, forests: Forests, weather: Weather) -> Tally {
-  own_row = forests.parts[Int(weather)]
+  own_row = forests.fewest_roots[Int(weather)]
   whole = Weather.all.sum(other => own_row[Int(other)] * climate.length(other))
   var parts: [Size; 5] = [0; 5], leads: [i128; 5] = [0; 5]
   for from in 0..5 {
-    parts[from] = forests.parts[from][Int(weather)] * climate.length(weather)
+    parts[from] = forests.fewest_roots[from][Int(weather)] * climate.length(weather)
   }
 
+  // The leads are only for the check. A start's lead is all that the weather will ever gain on its
+  // share from there, and each spell of `now` adds its length times one beat's gain. Over spells
+  // that are shared as in the long run, those gains cancel. That leaves the spells on the way,
+  // which the forests with one more root count.
   for now in Weather.all {
     gain = (if now == weather { whole } else { 0 }) - parts[Int(now)]
     for from in 0..5 {
-      leads[from] += i128(forests.spins[from][Int(now)]) * climate.length(now) * gain
+      leads[from] += i128(forests.one_more_root[from][Int(now)]) * climate.length(now) * gain
     }
   }
 

@@ -1,4 +1,4 @@
-import ./forecast { Forecast }
+import ./spell_shares { SpellShares }
 import ./climate { Length }
 import ./samples { Sketch, climate_from, climate_of, wheel_cut_at }
 import ./slow_model { chances_after_ages }
@@ -25,9 +25,9 @@ test "with every length 1, the shares of the time are those of the spells" (
   start: Weather,
 ) {
   climate = Climate { ..climate_from(sketch), lengths: [1; 5] }
-  forecast = Forecast(climate, start)
+  spells = SpellShares(climate, start)
   expect shares_of_time(climate, start)
-    == Weather.all.map(weather => Share { part: forecast.part(weather), whole: forecast.whole() })
+    == Weather.all.map(weather => Share { part: spells.part(weather), whole: spells.whole() })
 }
 
 test "wheels with the largest weights have room for the longest lengths" {

@@ -1,6 +1,6 @@
 // The idea is that the weather's expected beats are its share plus its lead, but for an error.
 // After each beat the error is an average of the errors a beat before, so it can't grow.
-part of long_time
+part of long_run_time
 
 // The lead partway through a spell.
 spec fn Tally.lead(self, now: Weather, left: Int) -> Int {

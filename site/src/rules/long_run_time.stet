@@ -3,7 +3,7 @@
 import ./climate { Climate }
 import ./weather { Weather }
 
-part proofs/long_time
+part proofs/long_run_time
 
 // A number of beats. Unlike an Int, it has no limit.
 spec data Beats { count: Int }

@@ -1,8 +1,9 @@
-// What a long-run share is, apart from any way of working one out. None of this runs in the page.
+// What a long-run share of the spells is, apart from any way of working one out. None of this runs
+// in the page.
 import ./climate { Climate }
 import ./weather { Weather }
 
-part proofs/long_run
+part proofs/long_run_spells
 
 // A number of spells. Unlike an Int, it has no limit.
 spec data Spells { count: Int }
@@ -33,7 +34,7 @@ spec fn excess(
 
 // However many spells go by, no weather's share of them is off by more than some fixed amount. A
 // share that was wrong, however slightly, would be further and further off.
-pub spec fn are_long_run_shares(climate: Climate, start: Weather, parts: [Size; 5]) -> Bool {
+pub spec fn are_shares_of_spells(climate: Climate, start: Weather, parts: [Size; 5]) -> Bool {
   any slack: Spells { stay_within(climate, start, parts, slack) }
 }
 
@@ -73,12 +74,12 @@ spec fn Ledger.at_first(self, weather: Weather) -> Int {
 
 pub proof fn balanced_parts_are_the_shares(ledger: Ledger) {
   require ledger.balances()
-  claim are_long_run_shares(ledger.climate, ledger.start, ledger.parts)
+  claim are_shares_of_spells(ledger.climate, ledger.start, ledger.parts)
 
   stays_within_its_spins(ledger)
 }
 
-// The definition leaves no choice, not even in how the time is split between two traps.
+// The definition leaves no choice, not even in how the spells are split between two traps.
 pub proof fn shares_are_unique(
   climate: Climate,
   start: Weather,
@@ -86,7 +87,7 @@ pub proof fn shares_are_unique(
   theirs: [Size; 5],
   weather: Weather,
 ) {
-  require are_long_run_shares(climate, start, ours) and are_long_run_shares(climate, start, theirs)
+  require are_shares_of_spells(climate, start, ours) and are_shares_of_spells(climate, start, theirs)
   claim ours[Int(weather)] * theirs.sum() == theirs[Int(weather)] * ours.sum()
 
   prove every our_slack: Spells {

@@ -1,6 +1,6 @@
 // The idea is that each weather's excess, counted from the right mark, moves from weather to
 // weather just as chances do. So it's never negative, its total never changes, and it can't grow.
-part of long_run
+part of long_run_spells
 
 spec fn Ledger.excess_of(self, count: Int, weather: Weather) -> Int {
   excess(@climate, @start, @parts, count, weather)

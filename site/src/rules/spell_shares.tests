@@ -2,11 +2,11 @@ import ./samples { Sketch, climate_from, climate_of }
 import ./slow_model { chances_after_ages }
 
 fn percents(climate: Climate, start: Weather) -> List<F64> {
-  forecast = Forecast(climate, start)
-  Weather.all.map(weather => F64(100 * forecast.part(weather)) / F64(forecast.whole()))
+  shares = SpellShares(climate, start)
+  Weather.all.map(weather => F64(100 * shares.part(weather)) / F64(shares.whole()))
 }
 
-test "two weathers share the time by how hard each is to leave" {
+test "two weathers share the spells by how hard each is to leave" {
   climate = climate_of([
     [90, 10, 0, 0, 0],
     [30, 70, 0, 0, 0],
@@ -32,7 +32,7 @@ test "a fixed cycle, which never settles, still has shares" {
   expect percents(climate, each(Weather.sun, Weather.snow)) == [25.0, 25.0, 25.0, 25.0, 0.0]
 }
 
-test "a trap takes all the time in the end, however hard it is to reach" {
+test "a trap takes all the spells in the end, however hard it is to reach" {
   climate = climate_of([
     [99, 1, 0, 0, 0],
     [99, 0, 1, 0, 0],
@@ -41,7 +41,7 @@ test "a trap takes all the time in the end, however hard it is to reach" {
     [0, 0, 0, 0, 100],
   ])
   expect percents(climate, :sun) == [0.0, 0.0, 0.0, 0.0, 100.0]
-  expect not Forecast { parts: [99, 1, 0, 0, 0] }.is_steady(climate)
+  expect not SpellShares { parts: [99, 1, 0, 0, 0] }.is_steady(climate)
 }
 
 // On each turn, a coin decides whether to spin. That breaks up cycles, and doesn't change the
@@ -54,7 +54,10 @@ fn chances_in_one_turn(climate: Climate) -> List<List<F64>> {
   )
 }
 
-test "the shares match a slow model that spins for ages" (sketch: Sketch, start: Weather) {
+test "the shares of the spells match a slow model that spins for ages" (
+  sketch: Sketch,
+  start: Weather,
+) {
   climate = climate_from(sketch)
   expected = chances_after_ages(chances_in_one_turn(climate))[Int(start)]
   for i, percent in percents(climate, start) {
@@ -67,10 +70,10 @@ test "just the weather that can be reached and always returns has a share" (
   start: Weather,
 ) {
   climate = climate_from(sketch)
-  forecast = Forecast(climate, start)
+  shares = SpellShares(climate, start)
   for weather in Weather.all {
     is_lasting = climate.reach(start).has(weather) and climate.always_returns(weather)
-    expect (forecast.part(weather) > 0) == is_lasting
+    expect (shares.part(weather) > 0) == is_lasting
   }
 }
 
@@ -83,7 +86,7 @@ test "a steady split between two traps fails the check, unless it's the true one
     [0, 0, 0, 0, 100],
   ])
   for storm in 0..=100 {
-    split = Forecast { parts: [0, 0, 0, storm, 100 - storm] }
+    split = SpellShares { parts: [0, 0, 0, storm, 100 - storm] }
     expect split.is_steady(fork)
     expect split.follows_from(fork, :sun, [1, 0, 0, 0, 0]) == (storm == 75)
   }
