@@ -3,12 +3,12 @@
 //
 // Each answer is checked, and long_run_spells.stet proves that only the true shares pass.
 import ./climate { Climate, Group }
-import ./forests { weigh_forests }
+import ./forests { Forests }
 import ./long_run_spells { Ledger, are_shares_of_spells, balanced_parts_are_the_shares }
 import ./weather { Weather }
 
 // A weather's share is its part divided by the whole.
-pub type SpellShares { parts: [Size; 5] }
+pub type SpellShares { pub readonly parts: [Size; 5] }
   claim @parts.sum() > 0
 
 pub fn SpellShares.part(self, weather: Weather) -> Size { @parts[Int(weather)] }
@@ -19,16 +19,12 @@ pub fn SpellShares.part_in(self, group: Group) -> Int {
 
 pub fn SpellShares.whole(self) -> Int { @parts.sum() }
 
-// If the wheels could end in one trap or another, each trap's shares add up to the chance of that.
-pub fn SpellShares.new(climate: Climate, start: Weather) -> SpellShares {
-  claim every weather: Weather {
-    if not climate.reach(start).has(weather) { result.part(weather) == 0 }
-  }
-
+pub fn SpellShares.new(climate: Climate, forests: Forests, start: Weather) -> SpellShares {
+  proved require forests.fewest_roots[Int(start)].sum() > 0
+  claim result.parts == forests.fewest_roots[Int(start)]
   claim result.is_steady(climate)
   claim are_shares_of_spells(climate, start, result.parts)
 
-  forests = weigh_forests(climate)
   parts = forests.fewest_roots[Int(start)]
 
   // Each spell on the way to the long run ends in a spin, so these weights serve as the ledger's.

@@ -1,8 +1,9 @@
+import ./forecast { Forecast }
 import ./samples { Sketch, climate_from, climate_of }
 import ./slow_model { chances_after_ages }
 
 fn percents(climate: Climate, start: Weather) -> List<F64> {
-  shares = SpellShares(climate, start)
+  shares = Forecast(climate, start).spells
   Weather.all.map(weather => F64(100 * shares.part(weather)) / F64(shares.whole()))
 }
 
@@ -70,7 +71,7 @@ test "just the weather that can be reached and always returns has a share" (
   start: Weather,
 ) {
   climate = climate_from(sketch)
-  shares = SpellShares(climate, start)
+  shares = Forecast(climate, start).spells
   for weather in Weather.all {
     is_lasting = climate.reach(start).has(weather) and climate.always_returns(weather)
     expect (shares.part(weather) > 0) == is_lasting

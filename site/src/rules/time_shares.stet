@@ -3,29 +3,19 @@
 //
 // Each share is checked, and long_run_time.stet proves that only the true one passes.
 import ./climate { Climate }
-import ./forests { Forests, weigh_forests }
+import ./forests { Forests }
 import ./long_run_time { Tally, balanced_tally_has_the_share, is_share_of_time }
 import ./weather { Weather }
 import ./world { Pace, spell_seconds }
 
 pub data Share { part: Size, whole: Size } where whole > 0
 
-// The five weathers' shares, in order.
-pub fn shares_of_time(climate: Climate, start: Weather) -> List<Share> {
-  claim result.size == 5 and every weather: Weather {
-    share = result[Int(weather)]
-    is_share_of_time(climate, start, weather, share.part, share.whole)
-  }
-
-  claim every weather: Weather {
-    if not climate.reach(start).has(weather) { result[Int(weather)].part == 0 }
-  }
-
-  forests = weigh_forests(climate)
-  Weather.all.map(weather => share_of_time(climate, forests, start, weather))
-}
-
-fn share_of_time(climate: Climate, forests: Forests, start: Weather, weather: Weather) -> Share {
+pub fn share_of_time(
+  climate: Climate,
+  forests: Forests,
+  start: Weather,
+  weather: Weather,
+) -> Share {
   claim is_share_of_time(climate, start, weather, result.part, result.whole)
   claim if forests.fewest_roots[Int(start)][Int(weather)] == 0 { result.part == 0 }
 

@@ -1,11 +1,12 @@
-import ./spell_shares { SpellShares }
 import ./climate { Length }
+import ./forecast { Forecast }
+import ./forests { weigh_forests }
 import ./samples { Sketch, climate_from, climate_of, wheel_cut_at }
 import ./slow_model { chances_after_ages }
 import ./wheel { Percent }
 
 fn fractions(climate: Climate, start: Weather) -> List<F64> {
-  shares_of_time(climate, start).map(share => F64(share.part) / F64(share.whole))
+  Forecast(climate, start).time.map(share => F64(share.part) / F64(share.whole))
 }
 
 test "each ending keeps its chance, and shares out its own time" {
@@ -25,8 +26,9 @@ test "with every length 1, the shares of the time are those of the spells" (
   start: Weather,
 ) {
   climate = Climate { ..climate_from(sketch), lengths: [1; 5] }
-  spells = SpellShares(climate, start)
-  expect shares_of_time(climate, start)
+  forecast = Forecast(climate, start)
+  spells = forecast.spells
+  expect forecast.time
     == Weather.all.map(weather => Share { part: spells.part(weather), whole: spells.whole() })
 }
 
@@ -40,7 +42,7 @@ test "wheels with the largest weights have room for the longest lengths" {
   ])
   longest = Climate { ..climate, lengths: [30; 5] }
   expect fractions(longest, :sun) == [0.2; 5]
-  expect stays_of(longest, :unhurried, :sun, shares_of_time(longest, :sun)[0])
+  expect stays_of(longest, :unhurried, :sun, Forecast(longest, :sun).time[0])
     == Stays { tenths_an_hour: 1, seconds_each: 9000 }
 }
 

@@ -1,6 +1,7 @@
 import random
+import ./forecast { Forecast }
 import ./samples { climate_of, wheel_of }
-import ./time_shares { shares_of_time, stays_of }
+import ./time_shares { stays_of }
 import ./wheel { draws }
 
 fn even_climate() -> Climate { climate_of([[20; 5]; 5]) }
@@ -144,7 +145,7 @@ test "a long day spends its time as the forecast says" {
     if world.weather != before { arrivals[Int(world.weather)] += 1 }
   }
 
-  for i, share in shares_of_time(climate, :sun) {
+  for i, share in Forecast(climate, :sun).time {
     expect (F64(spent[i]) / F64(ticks)).is_near(F64(share.part) / F64(share.whole), 0.02)
     if share.part == 0 { continue }
 

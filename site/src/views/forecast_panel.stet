@@ -1,6 +1,6 @@
 import icons { Icon }
-import ../rules/spell_shares { SpellShares }
-import ../rules/time_shares { Share, shares_of_time, stays_of }
+import ../rules/forecast { Forecast }
+import ../rules/time_shares { Share, stays_of }
 import ../rules/weather { Weather }
 import ../rules/wording { absence, percent_text, stays_text, trap_outlook, trap_warning }
 import ../state/outdoors
@@ -8,10 +8,9 @@ import ../state/preferences
 import ../state/workshop
 import ./symbols { WeatherIcon }
 
-live spell_shares = SpellShares(workshop.climate, outdoors.weather)
-live time_shares = shares_of_time(workshop.climate, outdoors.weather)
+live forecast = Forecast(workshop.climate, outdoors.weather)
 live traps = workshop.climate.traps()
-live endings = @traps.count(trap => @spell_shares.part_in(trap) > 0)
+live endings = @traps.count(trap => @forecast.spells.part_in(trap) > 0)
 
 pub view ForecastPanel() {
   <section class="forecast" aria-labelledby="forecast-title">
@@ -22,7 +21,7 @@ pub view ForecastPanel() {
     </p>
     <ul>
       for weather in Weather.all {
-        <ShareRow weather={weather} share={@time_shares[Int(weather)]}/>
+        <ShareRow weather={weather} share={@forecast.time[Int(weather)]}/>
       }
     </ul>
     <div class="warnings" role="status">
@@ -30,7 +29,7 @@ pub view ForecastPanel() {
         <p class="trap">
           <Icon name={icons.triangle_alert}/>
           <span>
-            <b>{trap_warning(trap)}</b>" {trap_outlook(trap, @spell_shares, outdoors.weather)}"
+            <b>{trap_warning(trap)}</b>" {trap_outlook(trap, @forecast.spells, outdoors.weather)}"
           </span>
         </p>
       }
