@@ -87,7 +87,8 @@ pub proof fn shares_are_unique(
   theirs: [Size; 5],
   weather: Weather,
 ) {
-  require are_shares_of_spells(climate, start, ours) and are_shares_of_spells(climate, start, theirs)
+  require are_shares_of_spells(climate, start, ours)
+    and are_shares_of_spells(climate, start, theirs)
   claim ours[Int(weather)] * theirs.sum() == theirs[Int(weather)] * ours.sum()
 
   prove every our_slack: Spells {

@@ -3,13 +3,17 @@
 // It's `starting` just after Listen has ended a Mute, and `held` while the browser has it stopped.
 pub type Playback = muted | starting | playing | held
 
-pub type Happening = press | audio_runs | audio_stops | start_fails
+// `start_fails` is the browser's refusal to run the audio. `synth_fails` means that the page has
+// nothing to play, even if the audio runs.
+pub type Happening = press | audio_runs | audio_stops | start_fails | synth_fails
 
 pub table Playback.after(self, happening: Happening) -> Playback {
   :muted    | :press       => :starting
   :muted    | _            => :muted
   :held     | :press       => :held
   _         | :press       => :muted
+  // If this were held, the next news of running audio would try again unasked.
+  _         | :synth_fails => :muted
   _         | :audio_runs  => :playing
   // Audio takes a moment to start, so that alone isn't a refusal.
   :starting | :audio_stops => :starting
@@ -19,11 +23,15 @@ pub table Playback.after(self, happening: Happening) -> Playback {
 // Whether the button says Mute.
 pub fn Playback.is_on(self) -> Bool { self is :starting | :playing }
 
-// A press of Mute mutes, and a press of Listen doesn't. The browser can neither mute nor unmute.
+// A press of Mute mutes, and a press of Listen doesn't. The page also mutes itself if it has no
+// synthesizer. By running, stopping or refusing the audio, the browser can neither mute nor unmute.
 claim every now: Playback {
   every happening: Happening {
-    (now.after(happening) == :muted)
-      == if happening == :press { now.is_on() } else { now == :muted }
+    (now.after(happening) == :muted) == match happening {
+      :press => now.is_on()
+      :synth_fails => true
+      else => now == :muted
+    }
   }
 }
 
