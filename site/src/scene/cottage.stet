@@ -33,7 +33,7 @@ pub view Cottage() {
     <g id="roof-gutter" transform="translate(536 656)">
       <Trough
         gutter={outdoors.world.yard.roof_gutter}
-        unseen={outdoors.unseen?.yard.roof_gutter.dripped else 0}
+        unseen={outdoors.unseen.roof_drips}
         length={344}
         spout={9}
         fall={72}
@@ -42,7 +42,7 @@ pub view Cottage() {
     <g id="porch-gutter" transform="translate(855 709)">
       <Trough
         gutter={outdoors.world.yard.porch_gutter}
-        unseen={outdoors.unseen?.yard.porch_gutter.dripped else 0}
+        unseen={outdoors.unseen.porch_drips}
         length={112}
         spout={103}
         fall={48}

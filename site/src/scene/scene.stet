@@ -1,7 +1,7 @@
 import browser
-import tab
 import ../rules/yard { full_level }
 import ../state/outdoors
+import ../state/visibility
 import ./birds { Birds }
 import ./cottage { Cottage, ReadingWindow }
 import ./land { Land }
@@ -13,8 +13,8 @@ live leaves_fly = outdoors.weather is :wind | :storm
 
 // A fade or a bird's flight begins when it's first painted, however long ago its cause was.
 task skip_to_the_present {
-  run while tab.visible and outdoors.unseen is not none
-  restart on outdoors.unseen
+  run while visibility.is_visible and outdoors.times_unseen > 0
+  restart on outdoors.times_unseen
 
   await next_draw()
   scene = document.query_selector(".scene") else return

@@ -45,7 +45,7 @@ pub view Sky() {
         />
       </g>
     }
-    if outdoors.world.thunderclaps > (outdoors.unseen?.thunderclaps else 0) {
+    if outdoors.world.thunderclaps > outdoors.unseen.thunderclaps {
       <Lightning key={outdoors.world.thunderclaps}/>
     }
   </g>

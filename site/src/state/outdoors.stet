@@ -5,6 +5,7 @@ import ../rules/world { World, spin_seconds }
 import ../rules/yard { ticks_per_second }
 import ./history
 import ./preferences
+import ./visibility
 import ./workshop
 
 const tick_length = 1s / ticks_per_second
@@ -19,8 +20,13 @@ const longest_delay = 2s
 pub var world = World()
 var next_tick = Clock.monotonic() + tick_length
 
-// The world as it was when time last went by unseen. The scene plays nothing from before then.
-pub var unseen: World? = none
+// The world's running totals when time last went by unseen. The scene plays only what comes after.
+pub data Unseen { thunderclaps: Int = 0, roof_drips: Int = 0, porch_drips: Int = 0 }
+
+pub var unseen = Unseen {}
+
+// How many times that has happened, even if none of those totals changed.
+pub var times_unseen = 0
 
 pub live weather = @world.weather
 
@@ -35,22 +41,32 @@ task pass_time {
 // Timers can be very late in a hidden tab, so the clock says how many ticks are due.
 pub fn catch_up() {
   now = Clock.monotonic()
-  is_unseen = not Window.is_visible() or now - @next_tick > longest_delay
+  is_unseen = not visibility.is_visible or now - @next_tick > longest_delay
   @next_tick = max(@next_tick, now - longest_catch_up)
   while @next_tick <= now {
     tick()
     @next_tick += tick_length
   }
 
-  if is_unseen { @unseen = @world }
+  if is_unseen { mark_unseen() }
+}
+
+fn mark_unseen() {
+  @unseen = Unseen {
+    thunderclaps: @world.thunderclaps,
+    roof_drips: @world.yard.roof_gutter.dripped,
+    porch_drips: @world.yard.porch_gutter.dripped,
+  }
+
+  @times_unseen += 1
 }
 
 // The ticks that are still due when the reader comes back are from the time away too.
 task come_back {
   loop {
-    await Window.wait_for(["visibilitychange"])
+    await visibility.next_change()
     catch_up()
-    @unseen = @world
+    mark_unseen()
   }
 }
 

@@ -9,6 +9,7 @@ import ../audio/synth { Synth }
 import ./outdoors
 import ./playback { Happening, Playback }
 import ./preferences
+import ./visibility
 
 // A browser may refuse to start the audio just by never answering.
 const longest_start = 1.5s
@@ -99,7 +100,10 @@ task watch_audio {
   })
 
   // A hidden tab may not have been told.
-  document.on_visibilitychange(_ => follow_audio())
+  loop {
+    await visibility.next_change()
+    follow_audio()
+  }
 }
 
 fn follow_audio() {
