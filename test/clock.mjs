@@ -14,14 +14,14 @@ const spinTime = (page) =>
     return performance.now() / 1000 + 60 * Number(minutes) + Number(seconds);
   });
 
-async function openAtSlowestPace(context) {
+async function openWithLongestBeat(context) {
   const page = await openPage(context);
   await page.run(() => {
     const option = document.querySelector("option[value=unhurried]");
     option.selected = true;
     option.parentElement.dispatchEvent(new Event("change", { bubbles: true }));
   });
-  await eventually("the pace changes", async () => (await spinTime(page)) > 200);
+  await eventually("the beat changes", async () => (await spinTime(page)) > 200);
   return page;
 }
 
@@ -29,10 +29,10 @@ async function openAtSlowestPace(context) {
 const spinIsDueAt = (page, due) =>
   eventually("the spin is on time", async () => Math.abs((await spinTime(page)) - due) < 2);
 
-describe("the weather keeps its pace", { concurrency: true, timeout: 180_000 }, () => {
+describe("the weather keeps time", { concurrency: true, timeout: 180_000 }, () => {
   // Chromium slows the timers of a hidden tab, unless it's making enough sound.
   test("in a hidden tab that's quiet", async (context) => {
-    const page = await openAtSlowestPace(context);
+    const page = await openWithLongestBeat(context);
     const due = await spinTime(page);
     await page.hide();
     await sleep(15_000);
@@ -41,7 +41,7 @@ describe("the weather keeps its pace", { concurrency: true, timeout: 180_000 }, 
   });
 
   test("however late its timers are", async (context) => {
-    const page = await openAtSlowestPace(context);
+    const page = await openWithLongestBeat(context);
     const due = await spinTime(page);
     await page.run(() => {
       const { setTimeout } = window;

@@ -24,7 +24,7 @@ claim never uses tones.barrel_drip except [Synth.follow]
 claim never uses tones.bucket_drip except [Synth.follow]
 
 // Only a skip goes around the wheels, and only Spin now starts a spin early.
-claim never uses World.begin_spell except [World.tick, outdoors.summon]
+claim never uses World.begin_spell except [World.tick, outdoors.skip_to]
 claim never uses World.start_spin except [World.spin_if_due, outdoors.spin_now]
 
 // Wheels and lengths that someone has made aren't replaced unless they agree.

@@ -6,7 +6,7 @@ import ./climate { Climate }
 import ./forests { Forests }
 import ./long_run_time { Tally, balanced_tally_has_the_share, is_share_of_time }
 import ./weather { Weather }
-import ./world { Pace, spell_seconds }
+import ./world { Beat, spell_seconds }
 
 pub data Share { part: Size, whole: Size } where whole > 0
 
@@ -56,10 +56,10 @@ pub data Stays { tenths_an_hour: Int, seconds_each: Int }
 
 // On average, a hundred spells of a weather make as many stays as its wheel has slots that lead
 // out. If it has none, the weather stays for good.
-pub fn stays_of(climate: Climate, pace: Pace, weather: Weather, share: Share) -> Stays? {
+pub fn stays_of(climate: Climate, beat: Beat, weather: Weather, share: Share) -> Stays? {
   spec ways_out =
     Weather.all.filter(next => next != weather).sum(next => climate.odds(weather, next))
-  spec seconds = 100 * climate.length(weather) * pace.beat_seconds
+  spec seconds = 100 * climate.length(weather) * beat.seconds
   claim (result is none) == (climate.odds(weather, weather) == 100)
   claim if result is some(stays) { is_nearest(stays.seconds_each, seconds, ways_out) }
 
@@ -71,7 +71,7 @@ pub fn stays_of(climate: Climate, pace: Pace, weather: Weather, share: Share) ->
   count = 100 - climate.odds(weather, weather)
   prove count == ways_out
   if count == 0 { return none }
-  time = 100 * spell_seconds(climate, pace, weather)
+  time = 100 * spell_seconds(climate, beat, weather)
   Stays {
     tenths_an_hour: nearest(10 * 3600 * share.part * count, share.whole * time),
     seconds_each: nearest(time, count),

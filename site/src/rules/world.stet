@@ -12,7 +12,7 @@ const remembered_spells = 12
 const thunder_gap = 3 * ticks_per_second
 
 // How long one beat is.
-pub table Pace | label: Str   | beat_seconds: Int {
+pub table Beat | label: Str   | seconds: Int {
   brisk        | "8 seconds"  | 8
   gentle       | "20 seconds" | 20
   slow         | "1 minute"   | 60
@@ -20,8 +20,8 @@ pub table Pace | label: Str   | beat_seconds: Int {
 }
 
 // A whole spell of this weather, including the spin that ends it.
-pub fn spell_seconds(climate: Climate, pace: Pace, weather: Weather) -> Int {
-  climate.length(weather) * pace.beat_seconds
+pub fn spell_seconds(climate: Climate, beat: Beat, weather: Weather) -> Int {
+  climate.length(weather) * beat.seconds
 }
 
 // The wheel may be repainted as it turns, so a spin keeps its luck and not its result. One that
@@ -52,7 +52,7 @@ pub type World {
   // The ticks since this spell began.
   pub readonly age: Int = 0,
   pub readonly spin: Spin? = none,
-  // The spin that brought this spell, unless it was chosen by hand.
+  // The spin that brought this spell, unless a skip did.
   pub readonly landing: Landing? = none,
   pub readonly past: List<Weather> = [],
   pub readonly thunderclaps: Int = 0,
@@ -68,7 +68,7 @@ pub type World {
 pub fn World.new() -> World { World {} }
 
 // `luck` is a new random number for each tick.
-pub fn World.tick(edit self, climate: Climate, pace: Pace, luck: Slot) {
+pub fn World.tick(edit self, climate: Climate, beat: Beat, luck: Slot) {
   // A new spell, even of the same weather, is always one that the last spell's wheel has a wedge
   // for.
   claim (@weather == old @weather and @age == old @age + 1)
@@ -76,7 +76,7 @@ pub fn World.tick(edit self, climate: Climate, pace: Pace, luck: Slot) {
 
   // A spin starts on time, at the slot that luck gives, and any spin keeps its aim as it turns.
   spec is_due =
-    old @age + 1 + spin_ticks >= climate.length(old @weather) * pace.beat_seconds * ticks_per_second
+    old @age + 1 + spin_ticks >= climate.length(old @weather) * beat.seconds * ticks_per_second
   claim @spin == match old @spin {
     none if is_due => some(Spin { aim: :slot(luck), ticks_left: spin_ticks })
     some(spin) if spin.ticks_left > 1 => Spin { ..spin, ticks_left: spin.ticks_left - 1 }
@@ -111,7 +111,7 @@ pub fn World.tick(edit self, climate: Climate, pace: Pace, luck: Slot) {
   match @spin {
     some(spin) if spin.ticks_left > 1 => @spin = Spin { ..spin, ticks_left: spin.ticks_left - 1 }
     some(spin) => @land(climate.wheel(@weather), spin.slot(climate, @weather))
-    none => @spin_if_due(climate, pace, luck)
+    none => @spin_if_due(climate, beat, luck)
   }
 }
 
@@ -122,21 +122,21 @@ fn ticked(before: Yard, weather: Weather) -> Yard {
   yard
 }
 
-pub fn World.seconds_until_spin(self, climate: Climate, pace: Pace) -> Int {
-  max(spell_seconds(climate, pace, @weather) - spin_seconds - @age / ticks_per_second, 0)
+pub fn World.seconds_until_spin(self, climate: Climate, beat: Beat) -> Int {
+  max(spell_seconds(climate, beat, @weather) - spin_seconds - @age / ticks_per_second, 0)
 }
 
-pub fn World.spin_if_due(edit self, climate: Climate, pace: Pace, slot: Slot) {
+pub fn World.spin_if_due(edit self, climate: Climate, beat: Beat, slot: Slot) {
   // The time that has passed counts, and a spin that's already turning is left as it is.
   spec is_due =
-    old @age + spin_ticks >= climate.length(old @weather) * pace.beat_seconds * ticks_per_second
+    old @age + spin_ticks >= climate.length(old @weather) * beat.seconds * ticks_per_second
   claim @weather == old @weather and @age == old @age
   claim @spin == match old @spin {
     none if is_due => some(Spin { aim: :slot(slot), ticks_left: spin_ticks })
     else => old @spin
   }
 
-  if @seconds_until_spin(climate, pace) == 0 { @start_spin(:slot(slot)) }
+  if @seconds_until_spin(climate, beat) == 0 { @start_spin(:slot(slot)) }
 }
 
 pub fn World.start_spin(edit self, aim: Aim) {
@@ -165,18 +165,18 @@ pub fn World.begin_spell(edit self, weather: Weather) {
 
 // A spell that's left alone lasts exactly its weather's length times the beat, whatever the luck,
 // the wheels and the other weathers' lengths are at each tick.
-pub fn spell_keeps_the_pace(
+pub fn spell_lasts_its_length(
   start: World,
   beats: Length,
-  pace: Pace,
+  beat: Beat,
   ticks: [(Climate, Slot)],
 ) -> Bool {
   proved require start.age == 0 and start.spin is none
   proved require every tick in ticks { tick.0.length(start.weather) == beats }
-  proved require ticks.size <= beats * pace.beat_seconds * ticks_per_second
+  proved require ticks.size <= beats * beat.seconds * ticks_per_second
   claim result
 
-  length = beats * pace.beat_seconds * ticks_per_second
+  length = beats * beat.seconds * ticks_per_second
   var world = copy start
   for at, (climate, luck) in ticks {
     invariant if at < length {
@@ -191,7 +191,7 @@ pub fn spell_keeps_the_pace(
       world.spin is none
     }
 
-    world.tick(climate, pace, luck)
+    world.tick(climate, beat, luck)
   }
 
   if ticks.size < length {

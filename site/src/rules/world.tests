@@ -10,7 +10,7 @@ fn World.run(edit self, climate: Climate, ticks: Int, luck: Slot) {
   for _ in 0..ticks { @tick(climate, :brisk, luck) }
 }
 
-test "a spell lasts as long as the pace says, and ends with a spin" {
+test "a spell lasts as long as the beat says, and ends with a spin" {
   var world = World()
   world.run(even_climate(), 24, 50)
   expect world.spin is none
@@ -38,7 +38,7 @@ test "every spell lasts its weather's length times the beat, even if it repeats"
   }
 }
 
-test "a push cuts a long spell short" {
+test "Spin now cuts a long spell short" {
   var world = World()
   world.start_spin(:slot(50))
   world.run(even_climate_with([30; 5]), 15, 0)
@@ -53,7 +53,7 @@ test "a wedge that's painted out while the wheel turns isn't chosen" {
   expect world.weather == :snow
 }
 
-test "a second push doesn't change a spin, and choosing a weather calls it off" {
+test "a second Spin now doesn't change a spin, and a skip calls it off" {
   var world = World()
   world.start_spin(:slot(50))
   world.start_spin(each(Aim.slot(99), Aim.change(0)))

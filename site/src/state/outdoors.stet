@@ -74,13 +74,13 @@ task come_back {
 fn tick() {
   claim before World.tick(_, _, _, luck) { last Random.below(100) returned drawn and luck == drawn }
 
-  @world.tick(workshop.climate, preferences.pace, Random.below(100))
+  @world.tick(workshop.climate, preferences.beat, Random.below(100))
 }
 
 // A shorter length or beat can make the spin overdue, and it then doesn't wait for the next tick.
 task spin_when_overdue {
   run while @world.spin is none
-    and @world.seconds_until_spin(workshop.climate, preferences.pace) == 0
+    and @world.seconds_until_spin(workshop.climate, preferences.beat) == 0
 
   spin_if_due()
 }
@@ -90,7 +90,7 @@ fn spin_if_due() {
     last Random.below(100) returned drawn and slot == drawn
   }
 
-  @world.spin_if_due(workshop.climate, preferences.pace, Random.below(100))
+  @world.spin_if_due(workshop.climate, preferences.beat, Random.below(100))
 }
 
 pub fn spin_now() {
@@ -113,7 +113,7 @@ pub fn spin_now() {
   @world.start_spin(:change(Random.below(draws)))
 }
 
-pub fn summon(chosen: Weather) {
+pub fn skip_to(chosen: Weather) {
   claim @world.weather == chosen and identical(@world.yard, old @world.yard)
 
   if chosen != @world.weather { @world.begin_spell(chosen) }

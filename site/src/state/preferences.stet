@@ -1,15 +1,17 @@
 import storage
 import ../rules/wheel { Percent }
-import ../rules/world { Pace }
+import ../rules/world { Beat }
 
 const usual_volume = 70
 
 live saved_volume = storage.slot("volume", usual_volume)
-live saved_pace = storage.slot("pace", Text())
+
+// The beat was once called the pace, and browsers have it saved under that name.
+live saved_beat = storage.slot("pace", Text())
 
 pub live volume: Percent = @saved_volume.value.clamp(0, 100)
-pub live pace = Pace.from_name(@saved_pace.value) else Pace.gentle
+pub live beat = Beat.from_name(@saved_beat.value) else Beat.gentle
 
 pub fn set_volume(chosen: Percent) { @saved_volume.set(chosen) }
 
-pub fn set_pace(chosen: Pace) { @saved_pace.set(chosen.name) }
+pub fn set_beat(chosen: Beat) { @saved_beat.set(chosen.name) }

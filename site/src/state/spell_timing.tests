@@ -26,7 +26,7 @@ test "each weather begins when the lengths before it have run out" {
   }
 }
 
-test "a spell lasts as long as its pace's label says" {
+test "a spell lasts as long as its beat's label says" {
   set_time_limit(120s)
   (label, length) =
     each(("8 seconds", 8s), ("20 seconds", 20s), ("1 minute", 1m), ("5 minutes", 5m))

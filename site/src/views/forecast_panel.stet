@@ -58,7 +58,7 @@ view ShareRow(weather: Weather, share: Share) {
     </div>
     if share.part > 0 {
       <div class="stays">
-        {stays_text(stays_of(workshop.climate, preferences.pace, weather, share))}
+        {stays_text(stays_of(workshop.climate, preferences.beat, weather, share))}
       </div>
     }
   </li>

@@ -41,7 +41,7 @@ task renew_tip {
 fn caption() -> Text {
   if outdoors.world.spin is not none { return "Spinning…" }
   if @fresh_landing is not none { return "It lands on {outdoors.weather.name}" }
-  seconds = outdoors.world.seconds_until_spin(workshop.climate, preferences.pace)
+  seconds = outdoors.world.seconds_until_spin(workshop.climate, preferences.beat)
   "{outdoors.weather.label} · spins in {time_text(seconds)}"
 }
 

@@ -1,6 +1,6 @@
 import icons { Icon }
 import ../rules/recipe { Preset }
-import ../rules/world { Pace }
+import ../rules/world { Beat }
 import ../state/history
 import ../state/links
 import ../state/preferences
@@ -14,8 +14,8 @@ pub view Toolbar() {
       <ClimatePicker/>
       <label>
         "One beat is"
-        <select value={preferences.pace} on.change={preferences.set_pace(value)}>
-          for pace in Pace.all { <option value={pace.name}>{pace.label}</option> }
+        <select value={preferences.beat} on.change={preferences.set_beat(value)}>
+          for beat in Beat.all { <option value={beat.name}>{beat.label}</option> }
         </select>
       </label>
       <div class="buttons">

@@ -3,7 +3,7 @@ import ../page_helpers { current_wheel, lengths, odds_after }
 
 with test_tabs
 
-test "a climate and a pace can be chosen, and are remembered" {
+test "a climate and a beat can be chosen, and are remembered" {
   tab = open_tab("/")
   tab.type("Climate", "Clockwork")
   tab.type("One beat is", "8 seconds")

@@ -25,7 +25,12 @@ pub view WheelCard(weather: Weather) {
   >
     <header>
       <h2>"After {weather.name}"</h2>
-      <button class="plain" aria-label={@hint} data-tip={@hint} on.click={outdoors.summon(weather)}>
+      <button
+        class="plain"
+        aria-label={@hint}
+        data-tip={@hint}
+        on.click={outdoors.skip_to(weather)}
+      >
         if @is_current { "Now" } else { <Icon name={icons.skip_forward}/> }
       </button>
     </header>
@@ -96,7 +101,7 @@ view WedgeSlider(from: Weather, to: Weather) {
 view LengthSlider(weather: Weather) {
   live length = workshop.climate.length(weather)
   live beats = @length.with_noun("beat", "beats")
-  live time = time_text(spell_seconds(workshop.climate, preferences.pace, weather))
+  live time = time_text(spell_seconds(workshop.climate, preferences.beat, weather))
 
   <div class="length">
     <span>"Lasts {@beats}"</span>
