@@ -11,6 +11,9 @@
   --line: #323d4f;
   --glass: rgb(20 28 41 / 0.93);
   --faint: #97a3b6;
+  /* These are for "No way out", and for the forecast's warnings. */
+  --trap: #472a22;
+  --trap-ink: #ffd2b8;
 }
 
 body, main { min-height: 100dvh; background: var(--desk); color: #ece7dc; }

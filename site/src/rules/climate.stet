@@ -16,6 +16,9 @@ pub fn Climate.odds(self, from: Weather, to: Weather) -> Percent { @wheel(from).
 
 pub fn Climate.length(self, weather: Weather) -> Length { @lengths[Int(weather)] }
 
+// Whether the weather fills its own wheel.
+pub fn Climate.has_no_way_out(self, weather: Weather) -> Bool { @odds(weather, weather) == 100 }
+
 pub fn Climate.with_wheel(self, weather: Weather, wheel: Wheel) -> Climate {
   claim every other: Weather {
     result.wheel(other) == if other == weather { wheel } else { @wheel(other) }

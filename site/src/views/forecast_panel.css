@@ -36,4 +36,4 @@ li { display: grid; align-content: center; min-height: 1.75rem; margin: 0; paddi
   line-height: 1.35;
 }
 
-.warnings .trap { background: #472a22; color: #ffd2b8; }
+.warnings .trap { background: var(--trap); color: var(--trap-ink); }

@@ -23,8 +23,8 @@ button { border: 0; background: #3d4a60; }
   z-index: 1;
   padding: 0.15rem 0.6rem;
   border-radius: 0.6rem;
-  background: #472a22;
-  color: #ffd2b8;
+  background: var(--trap);
+  color: var(--trap-ink);
   font-size: 0.85rem;
 }
 

@@ -19,7 +19,7 @@ live fresh_landing: Landing? = if outdoors.world.spin is none
   none
 }
 
-live has_no_way_out = workshop.climate.odds(outdoors.weather, outdoors.weather) == 100
+live has_no_way_out = workshop.climate.has_no_way_out(outdoors.weather)
 
 live spin_tip: Text = if @has_no_way_out {
   "This wheel has only {outdoors.weather.name}"

@@ -22,8 +22,8 @@ h2 { margin: 0; font-size: 1.05rem; font-family: var(--font-heading); white-spac
 .wheel:active { cursor: grabbing; }
 .wheel.brushing { cursor: crosshair; }
 
-.no-way-out rect { fill: #472a22; }
-.no-way-out text { fill: #ffd2b8; font-size: 10px; font-weight: 700; text-anchor: middle; }
+.no-way-out rect { fill: var(--trap); }
+.no-way-out text { fill: var(--trap-ink); font-size: 10px; font-weight: 700; text-anchor: middle; }
 
 .slider {
   display: grid;

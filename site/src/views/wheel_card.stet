@@ -70,7 +70,7 @@ view PaintableWheel(weather: Weather) {
   >
     <Face rim={gestures.rim_of(weather)}/>
     <Hub weather={weather}/>
-    if workshop.climate.odds(weather, weather) == 100 {
+    if workshop.climate.has_no_way_out(weather) {
       <g class="no-way-out">
         <rect x="-31" y="-36" width="62" height="16" rx="5"/>
         <text y="-24.5">"No way out"</text>
