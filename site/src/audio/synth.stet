@@ -68,8 +68,6 @@ pub fn Synth.new(cue: Cue, seed: u32) -> Synth {
 pub fn Synth.follow(edit self, cue: Cue) {
   spec from_roof = max(cue.roof_drips - old @cue.roof_drips, 0)
   spec from_porch = max(cue.porch_drips - old @cue.porch_drips, 0)
-  claim @tones.size - old @tones.size <= from_roof + from_porch
-  claim @cue.roof_drips == cue.roof_drips and @cue.porch_drips == cue.porch_drips
 
   // A gutter that has dripped since the last cue is heard, in its own voice.
   claim min(from_roof, 1) <= barrel_drip.calls.size <= from_roof

@@ -56,8 +56,6 @@ pub fn Group.has(self, weather: Weather) -> Bool { @flags[Int(weather)] }
 
 pub fn Group.members(self) -> List<Weather> { Weather.all.filter(weather => @has(weather)) }
 
-pub fn Group.outsiders(self) -> List<Weather> { Weather.all.filter(weather => not @has(weather)) }
-
 // No wheel in the group has a wedge for any weather outside it.
 pub spec fn is_closed(climate: Climate, group: Group) -> Bool {
   every from: Weather {

@@ -11,7 +11,7 @@ test "a ring of all five has no trap" {
     [1, 0, 0, 0, 99],
   ])
   expect ring.traps().is_empty()
-  expect ring.reach(:sun).outsiders().is_empty()
+  expect ring.reach(:sun).members() == [:sun, :wind, :drizzle, :storm, :snow]
 }
 
 test "each trap is found once, without the weather that only leads into it" {

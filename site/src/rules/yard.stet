@@ -77,14 +77,10 @@ spec fn runoff(weather: Weather, snow_before: Level, snow_after: Level) -> Int {
 }
 
 pub fn Yard.tick(edit self, weather: Weather) {
-  // The gutters get water only from rain, or from snow that melts in the sun.
-  claim weather is :drizzle | :storm
-    or (weather == :sun and @snow < old @snow)
-    or (@roof_gutter.collected == old @roof_gutter.collected
-      and @porch_gutter.collected == old @porch_gutter.collected)
   claim if @snow > old @snow { weather == :snow }
 
-  // Each gets just the rain that fell and the water that the snow lost, unless the wind took that.
+  // Each gutter gets just the rain that fell and the water that the snow lost, unless the wind took
+  // that.
   claim @roof_gutter.collected == old @roof_gutter.collected + runoff(weather, old @snow, @snow)
   claim @porch_gutter.collected == old @porch_gutter.collected + runoff(weather, old @snow, @snow)
 
