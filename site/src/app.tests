@@ -1,7 +1,29 @@
 import test_tabs { BrowserTab, css, open_tab, wait }
-import ./page_helpers { current_wheel, lengths, odds_after, open_with }
+import ./page_helpers { current_wheel, gauges, lengths, odds_after, open_with, percents, wheel }
 
 with test_tabs
+
+test "README.md's example runs as shown" {
+  tab = open_tab("/")
+  expect percents(tab).ends_with(" 10.8%")
+  tab.click("Paint snow")
+  tab.point_at(wheel(:sun), -8.0, -40.0)
+  tab.pointer_down()
+  tab.point_at(wheel(:sun), 40.0, -1.0)
+  tab.pointer_up()
+  expect odds_after(tab, :sun) == "15 18 30 5 32"
+  expect tab.texts(css(".forecast li"))[4] == "Snow 21.2% 21.0 times an hour · stays 0:36"
+
+  tab.click("Listen")
+  tab.click("Skip to drizzle")
+  wait(10s)
+  tab.click("Skip to sun")
+  before = gauges(tab)[0]
+  wait(2s)
+  expect gauges(tab)[0] != before and tab.count(css(".drip")) > 0 and tab.is_visible("Mute")
+  tab.click("Just the view")
+  expect tab.count(css(".wheel-card")) == 0
+}
 
 test "the weather goes on while the wheels are put away" {
   tab = open_tab("/")
